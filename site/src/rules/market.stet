@@ -1,0 +1,65 @@
+// What the bank offered, for each destination on each day.
+import time { Date }
+import ./cost { Cost, Method, Offer }
+import ./money { Amount, Currency, Rate }
+
+pub table Destination | label: Str    | place: Str        | flag: Str | currency: Currency {
+  mexico              | "Mexico"      | "Mexico"          | "🇲🇽"      | :mxn
+  guatemala           | "Guatemala"   | "Guatemala"       | "🇬🇹"      | :gtq
+  el_salvador         | "El Salvador" | "El Salvador"     | "🇸🇻"      | :usd
+  philippines         | "Philippines" | "the Philippines" | "🇵🇭"      | :php
+  india               | "India"       | "India"           | "🇮🇳"      | :inr
+  vietnam             | "Vietnam"     | "Vietnam"         | "🇻🇳"      | :vnd
+  nigeria             | "Nigeria"     | "Nigeria"         | "🇳🇬"      | :ngn
+  kenya               | "Kenya"       | "Kenya"           | "🇰🇪"      | :kes
+}
+
+// One day's prices for one destination. A method was available only if it has an offer here.
+pub type Board {
+  pub readonly destination: Destination,
+  pub readonly day: Date,
+  pub readonly midmarket: Rate,
+  pub readonly offers: List<Offer>,
+}
+  claim @midmarket.currency == @destination.currency
+  claim every offer in @offers { offer.rate.currency == @midmarket.currency }
+  claim every later in 0..@offers.size {
+    every earlier in 0..later { @offers[earlier].method != @offers[later].method }
+  }
+
+pub fn Board.new(destination: Destination, day: Date, midmarket: money.UnitsPerDollar) -> Board {
+  Board {
+    destination,
+    day,
+    midmarket: Rate { currency: destination.currency, units: midmarket },
+    offers: [],
+  }
+}
+
+pub fn Board.add(edit self, method: Method, fee: cost.Fee, rate: money.UnitsPerDollar) {
+  require @offers.all(offer => offer.method != method)
+
+  @offers.push(Offer { method, fee, rate: Rate { currency: @midmarket.currency, units: rate } })
+}
+
+pub fn Board.offer(self, method: Method) -> Offer? {
+  @offers.first_where(offer => offer.method == method)
+}
+
+// What it would have cost to send this amount, or none if the method wasn't available.
+pub fn Board.quote(self, method: Method, amount: Amount) -> Cost? {
+  (try @offer(method)).cost(amount, @midmarket)
+}
+
+pub type Market { boards: Map<(Destination, Date), Board> }
+  claim every place_and_day, board in @boards { place_and_day == (board.destination, board.day) }
+
+pub fn Market.new() -> Market { Market { boards: Map() } }
+
+pub fn Market.post(edit self, board: Board) { @boards[(board.destination, board.day)] = board }
+
+pub fn Market.board(self, destination: Destination, day: Date) -> read Board? {
+  claim if result is some(board) { board.destination == destination and board.day == day }
+
+  @boards.get((destination, day))
+}
