@@ -23,6 +23,7 @@ pub type Receipt {
   pub readonly lost: Usd,
 }
   claim @rate.currency == @transfer.destination.currency and @midmarket.currency == @rate.currency
+  claim @cost.markup == Usd(@transfer.amount) - @rate.convert(@transfer.amount).to_usd(@midmarket)
   // Nobody is said to have lost money, unless another method is named that would have saved it.
   claim @lost >= 0 and (@lost > 0) == (@cheaper is not none)
   claim @cheaper != some(@transfer.method)

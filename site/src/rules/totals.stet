@@ -1,0 +1,87 @@
+// Adds up receipts. Every sum here is in dollars.
+import ./audit { Receipt }
+import ./cost { Cost, nothing }
+import ./money { Usd }
+
+pub type Totals {
+  pub readonly count: Int,
+  pub readonly sent: Usd,
+  pub readonly arrived: Usd,
+  pub readonly cost: Cost,
+  pub readonly lost: Usd,
+  // The number of transfers that had a cheaper alternative.
+  pub readonly overpaid: Int,
+}
+  // Every cent that customers handed over either arrived or is counted as a cost.
+  claim @sent + @cost.fee == @arrived + @cost.total
+
+pub const zero = Totals { count: 0, sent: 0, arrived: 0, cost: nothing, lost: 0, overpaid: 0 }
+
+fn Totals.plus(self, receipt: Receipt) -> Totals {
+  Totals {
+    count: @count + 1,
+    sent: @sent + Usd(receipt.transfer.amount),
+    arrived: @arrived + receipt.arrived(),
+    cost: @cost.plus(receipt.cost),
+    lost: @lost + receipt.lost,
+    overpaid: @overpaid + (if receipt.cheaper is none { 0 } else { 1 }),
+  }
+}
+
+spec fn adds_up(sum: Totals, receipts: [Receipt]) -> Bool {
+  sum.count == receipts.size
+    and sum.sent.units == receipts.sum(it => 100 * it.transfer.amount)
+    and sum.arrived == receipts.sum(it => it.arrived())
+    and sum.cost.fee == receipts.sum(it => it.cost.fee)
+    and sum.cost.markup == receipts.sum(it => it.cost.markup)
+    and sum.lost == receipts.sum(it => it.lost)
+    and sum.overpaid == receipts.count(it => it.lost > 0)
+}
+
+pub fn total(receipts: [Receipt]) -> Totals {
+  claim adds_up(result, receipts)
+
+  var sum = zero
+  for at, receipt in receipts {
+    invariant adds_up(sum, receipts[..at])
+
+    sum = sum.plus(receipt)
+  }
+
+  sum
+}
+
+// The totals of the receipts that share each key.
+pub fn total_by<K: Key + Owned + Copy>(
+  receipts: [Receipt],
+  key: fn(Receipt) -> K,
+) -> Map<K, Totals> {
+  // However the receipts are grouped, the groups add up to the whole.
+  claim result.values().sum(sum => sum.count) == receipts.size
+  claim result.values().sum(sum => sum.cost.total) == receipts.sum(it => it.cost.total)
+  claim result.values().sum(sum => sum.lost) == receipts.sum(it => it.lost)
+
+  var sums = Map<K, Totals>()
+  for receipt in receipts {
+    edit sum = sums.get_or_insert(key(receipt), zero)
+    sum = sum.plus(receipt)
+  }
+
+  sums
+}
+
+// A part of the cost as a percentage of what was sent, so large transfers weigh more than small.
+pub fn Totals.percent(self, part: Usd) -> F64 {
+  if @sent == 0 { 0.0 } else { 100.0 * F64(part) / F64(@sent) }
+}
+
+pub fn Totals.cost_percent(self) -> F64 { @percent(@cost.total) }
+
+// What a transfer of this size would cost, as a percentage, at these transfers' average fee and
+// average markup.
+pub fn Totals.typical_percent(self, dollars: F64) -> F64 {
+  require @count > 0
+
+  average_fee = F64(@cost.fee) / F64(@count)
+  100.0 * average_fee / dollars + @percent(@cost.markup)
+}
