@@ -83,6 +83,8 @@ fn invent_board(edit rng: Rng, destination: Destination, day: Date, midmarket: F
     usual = tariff(destination, method) else continue
     if is_closed(destination, method, day) { continue }
     markup = usual.markup * wobble(edit rng, 0.06)
+
+    // allow(slow-guard): A board has at most three offers to check.
     board.add(method, usual.fee, rounded(midmarket * (1.0 - markup / 100.0)))
   }
 
