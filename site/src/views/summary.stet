@@ -1,0 +1,37 @@
+import ../dashboard
+import ../words { percent, transfers, usd }
+
+pub view Summary() {
+  live sum = dashboard.overall
+
+  <section class="summary" aria-label="Totals">
+    <dl>
+      <Figure label="Visible fees" figure={usd(@sum.cost.fee)} class="fee">
+        "shown on the receipt"
+      </Figure>
+      <Figure label="Exchange markup" figure={usd(@sum.cost.markup)} class="markup">
+        "hidden in the rate"
+      </Figure>
+      <Figure label="Total cost" figure={usd(@sum.cost.total)} class="total">
+        "{percent(@sum.cost_percent())} of what was sent"
+      </Figure>
+      <Figure label="Lost to dearer methods" figure={usd(@sum.lost)} class="lost">
+        "on {@sum.overpaid.with_commas()} of {transfers(@sum.count)}"
+      </Figure>
+    </dl>
+    <p>
+      "Customers handed over "
+      <b>{usd(@sum.sent + @sum.cost.fee)}</b>
+      ". What reached their families was worth "
+      <b>{usd(@sum.arrived)}</b> ", converted at each day’s midmarket rate."
+    </p>
+  </section>
+}
+
+view Figure(label: Str, figure: Str, children: view(), ...div) {
+  <div ...>
+    <dt>{label}</dt>
+    <dd class="figure">{figure}</dd>
+    <dd class="note">children()</dd>
+  </div>
+}

@@ -1,0 +1,27 @@
+// How the page writes numbers and dates.
+import time { Date }
+import ./rules/money { Usd }
+
+pub const month_names: [Str; 12] = [
+  "Jan", "Feb", "Mar", "Apr", "May", "Jun", "Jul", "Aug", "Sep", "Oct", "Nov", "Dec",
+]
+
+pub fn usd(sum: Usd) -> Text {
+  sign = if sum < 0 { "−" } else { "" }
+  cents = sum.units.abs()
+  "{sign}{dollars(cents / 100)}.{(cents % 100).zero_pad(2)}"
+}
+
+pub fn dollars(amount: Int) -> Text { "${amount.with_commas()}" }
+
+pub fn percent(share: F64) -> Text { "{share.to_fixed(1)}%" }
+
+pub fn transfers(count: Int) -> Text {
+  "{count.with_commas()} {if count == 1 { "transfer" } else { "transfers" }}"
+}
+
+pub fn date(day: Date) -> Text { "{month_names[day.month - 1]} {day.day}" }
+
+expect usd(1234.05) == "$1,234.05"
+expect usd(-0.50) == "−$0.50"
+expect transfers(1) == "1 transfer" and transfers(1200) == "1,200 transfers"
