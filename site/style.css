@@ -45,3 +45,21 @@ main { display: grid; grid-template-columns: minmax(0, 1fr); gap: 1.25rem; align
 .masthead p { max-width: 46rem; margin: 0; font-size: 1.05rem; color: var(--muted-foreground); }
 .masthead b { color: var(--series); }
 .masthead .eyebrow { font-size: 0.75rem; font-weight: 600; letter-spacing: 0.08em; text-transform: uppercase; }
+
+.keys { display: flex; flex-wrap: wrap; gap: 0.2rem 0.7rem; margin: 0; font-size: 0.78rem; color: var(--muted-foreground); }
+.key { white-space: nowrap; }
+.key::before { content: ""; display: inline-block; width: 0.7em; height: 0.7em; margin-inline-end: 0.4em; border-radius: 50%; background: var(--series); }
+
+.bar { display: flex; height: 14px; }
+.bar i { background: var(--series); transition: width 0.25s; }
+
+.choice:hover { background: var(--grid); }
+.choice[aria-pressed="true"] { background: var(--panel); box-shadow: inset 0 0 0 1.5px var(--foreground); }
+
+@media (width >= 60rem) {
+  .page { grid-template-columns: 16.5rem minmax(0, 1fr); }
+}
+
+@media (prefers-reduced-motion: reduce) {
+  * { transition: none !important; }
+}

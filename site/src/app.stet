@@ -1,10 +1,12 @@
 import ./dashboard
 import ./sample/tariffs { year }
+import ./views/filters { Filters }
 import ./views/summary { Summary }
 
 view Page() {
   <div class="page">
     <Masthead/>
+    <Filters/>
     <main>
       <Summary/>
     </main>

@@ -1,5 +1,7 @@
 // The state that all of the page's panels share.
-import ./rules/selection { Selection }
+import ./rules/cost { Method }
+import ./rules/market { Destination }
+import ./rules/selection { Selection, toggle }
 import ./rules/totals
 import ./sample/records
 
@@ -9,3 +11,11 @@ pub var chosen = Selection {}
 
 pub live receipts = @chosen.pick(@books.receipts)
 pub live overall = totals.total(@receipts)
+
+pub fn toggle_destination(destination: Destination) {
+  toggle(edit @chosen.destinations, destination)
+}
+
+pub fn toggle_method(method: Method) { toggle(edit @chosen.methods, method) }
+
+pub fn show_everything() { @chosen = Selection {} }
