@@ -7,6 +7,8 @@
   --font-sans: -apple-system, "Segoe UI", Roboto, "Liberation Sans", sans-serif;
   --font-size: 0.9375rem;
   --radius: 8px;
+  --axis-width: 2.5rem;
+  --axis-overhang: 1rem;
   --paper: light-dark(#f7f3ea, #17181c);
   --panel: light-dark(#fffefb, #202228);
   --grid: light-dark(#e9e4d8, #33363e);
@@ -45,6 +47,17 @@ main { display: grid; grid-template-columns: minmax(0, 1fr); gap: 1.25rem; align
 .masthead p { max-width: 46rem; margin: 0; font-size: 1.05rem; color: var(--muted-foreground); }
 .masthead b { color: var(--series); }
 .masthead .eyebrow { font-size: 0.75rem; font-weight: 600; letter-spacing: 0.08em; text-transform: uppercase; }
+
+.pair { display: grid; grid-template-columns: repeat(auto-fit, minmax(min(22rem, 100%), 1fr)); gap: 1.25rem; }
+.panel { position: relative; padding: 1.1rem clamp(0.75rem, 2vw, 1.4rem); border: 1px solid var(--border); border-radius: var(--radius); background: var(--panel); }
+.panel h2 { margin: 0; font-size: 1.4rem; }
+.hint { max-width: 50rem; margin: 0.15rem 0 0.6rem; font-size: 0.87rem; color: var(--muted-foreground); }
+#seasons { --column-gap: 0.7%; }
+
+.ranking { display: grid; gap: 0.8rem; margin: 0.8rem 0 0; padding: 0; list-style: none; }
+.ranking li { display: grid; grid-template-columns: 1fr auto; gap: 0.2rem 0.5rem; margin: 0; }
+.ranking .bar { grid-column: 1 / -1; }
+.ranking small { margin-inline-start: 0.25rem; white-space: nowrap; color: var(--muted-foreground); }
 
 .keys { display: flex; flex-wrap: wrap; gap: 0.2rem 0.7rem; margin: 0; font-size: 0.78rem; color: var(--muted-foreground); }
 .key { white-space: nowrap; }

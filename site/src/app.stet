@@ -1,6 +1,8 @@
+import widgets/tooltips { Tooltips }
 import ./dashboard
 import ./sample/tariffs { year }
 import ./views/filters { Filters }
+import ./views/habits { Rhythms, Seasons }
 import ./views/summary { Summary }
 
 view Page() {
@@ -9,7 +11,13 @@ view Page() {
     <Filters/>
     <main>
       <Summary/>
+      if dashboard.receipts.is_empty() {
+        <p class="empty">"No transfers match these choices. Widen them, or press Show all."</p>
+      } else {
+        <div class="pair"><Rhythms/><Seasons/></div>
+      }
     </main>
+    <Tooltips/>
   </div>
 }
 

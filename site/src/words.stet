@@ -2,7 +2,7 @@
 import time { Date }
 import ./rules/money { Usd }
 
-pub const month_names: [Str; 12] = [
+pub const month_names: List<Text> = [
   "Jan", "Feb", "Mar", "Apr", "May", "Jun", "Jul", "Aug", "Sep", "Oct", "Nov", "Dec",
 ]
 

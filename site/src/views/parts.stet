@@ -23,3 +23,17 @@ pub view MethodName(method: Method) {
 pub fn share(part: F64, whole: F64) -> F64 {
   if whole <= 0.0 { 0.0 } else { (100.0 * part / whole).round_to(1) }
 }
+
+pub view MethodKey() {
+  <p class="keys">
+    for method in Method.all { <MethodName method={method}/> }
+  </p>
+}
+
+pub view Panel(title: Str, hint: Str, children: view(), ...section) {
+  <section class="panel" ...>
+    <h2>{title}</h2>
+    <p class="hint">{hint}</p>
+    children()
+  </section>
+}

@@ -1,0 +1,43 @@
+import ../charts/columns { Columns, count_by_method }
+import ../charts/scales { Tick }
+import ../dashboard
+import ../rules/ledger { Habit }
+import ../rules/totals { total_by }
+import ../words { month_names, percent, usd }
+import ./parts { CostBar, CostKey, MethodKey, Panel }
+
+pub view Rhythms() {
+  live sums = total_by(dashboard.receipts, receipt => dashboard.books.sender(receipt).habit)
+  live highest = @sums.values().map(sum => sum.cost_percent()).max() else 0.0
+
+  <Panel
+    id="rhythms"
+    title="How often they send"
+    hint="What customers with each habit paid, as a share of what they sent."
+  >
+    <p class="keys"><CostKey/></p>
+    <ul class="ranking">
+      for habit in Habit.all {
+        sum = @sums.get(habit) else continue
+        <li>
+          <span>
+            "{habit.label} " <small>"{usd(sum.sent.div(sum.count, :half_up))} on average"</small>
+          </span>
+          <b>{percent(sum.cost_percent())}</b>
+          <CostBar sum={sum} full={@highest}/>
+        </li>
+      }
+    </ul>
+  </Panel>
+}
+
+pub view Seasons() {
+  live months = count_by_method(dashboard.receipts, month_names, it => it.transfer.day.month - 1)
+  live ticks =
+    List.filled_by(12, i => Tick { at: (F64(i) + 0.5) * 100.0 / 12.0, label: month_names[i] })
+
+  <Panel id="seasons" title="When they send" hint="The number of transfers in each month.">
+    <MethodKey/>
+    <Columns stacks={@months} across={@ticks} aria-label="Transfers in each month, by method"/>
+  </Panel>
+}

@@ -1,0 +1,21 @@
+import test_tabs { css, open_tab }
+
+with test_tabs
+
+test "each habit's cost follows the selection" {
+  tab = open_tab("/")
+  expect tab.texts(css("#rhythms b")) == ["7.4%", "4.8%", "3.1%", "2.4%"]
+  tab.click("India")
+  expect tab.texts(css("#rhythms b")) == ["3.2%", "2.1%", "1.6%"]
+  expect tab.is_visible("Every two weeks $242.31 on average")
+}
+
+test "each month's column counts the selected transfers" {
+  tab = open_tab("/")
+  tab.click("Nigeria")
+  september = "#seasons .stacks > :nth-child(9)"
+  expect tab.attribute(css(september), "data-tip")
+    == "Sep: 14 by bank deposit, 0 by cash pickup, 12 by mobile wallet"
+  expect tab.texts(css("#seasons .up span")).last() == "40"
+  expect tab.attribute(css("{september} .by-bank"), "style") == "height: 35%;"
+}
