@@ -52,6 +52,8 @@ main { display: grid; grid-template-columns: minmax(0, 1fr); gap: 1.25rem; align
 .panel { position: relative; padding: 1.1rem clamp(0.75rem, 2vw, 1.4rem); border: 1px solid var(--border); border-radius: var(--radius); background: var(--panel); }
 .panel h2 { margin: 0; font-size: 1.4rem; }
 .hint { max-width: 50rem; margin: 0.15rem 0 0.6rem; font-size: 0.87rem; color: var(--muted-foreground); }
+#amounts { --plot-height: 6.5rem; }
+#brush { cursor: crosshair; touch-action: pan-y; user-select: none; }
 #seasons { --column-gap: 0.7%; }
 
 .ranking { display: grid; gap: 0.8rem; margin: 0.8rem 0 0; padding: 0; list-style: none; }

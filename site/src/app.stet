@@ -1,16 +1,18 @@
 import widgets/tooltips { Tooltips }
 import ./dashboard
 import ./sample/tariffs { year }
+import ./views/amounts { Amounts, cancel_drag }
 import ./views/filters { Filters }
 import ./views/habits { Rhythms, Seasons }
 import ./views/summary { Summary }
 
 view Page() {
-  <div class="page">
+  <div class="page" on.keydown.escape={cancel_drag()}>
     <Masthead/>
     <Filters/>
     <main>
       <Summary/>
+      <Amounts/>
       if dashboard.receipts.is_empty() {
         <p class="empty">"No transfers match these choices. Widen them, or press Show all."</p>
       } else {

@@ -1,4 +1,5 @@
 // The state that all of the page's panels share.
+import ./rules/bands { Span }
 import ./rules/cost { Method }
 import ./rules/market { Destination }
 import ./rules/selection { Selection, toggle }
@@ -17,5 +18,9 @@ pub fn toggle_destination(destination: Destination) {
 }
 
 pub fn toggle_method(method: Method) { toggle(edit @chosen.methods, method) }
+
+pub fn choose_amounts(amounts: Span) {
+  if amounts != @chosen.amounts { @chosen.amounts = amounts }
+}
 
 pub fn show_everything() { @chosen = Selection {} }
