@@ -51,7 +51,13 @@ main { display: grid; grid-template-columns: minmax(0, 1fr); gap: 1.25rem; align
 .pair { display: grid; grid-template-columns: repeat(auto-fit, minmax(min(22rem, 100%), 1fr)); gap: 1.25rem; }
 .panel { position: relative; padding: 1.1rem clamp(0.75rem, 2vw, 1.4rem); border: 1px solid var(--border); border-radius: var(--radius); background: var(--panel); }
 .panel h2 { margin: 0; font-size: 1.4rem; }
-.hint { max-width: 50rem; margin: 0.15rem 0 0.6rem; font-size: 0.87rem; color: var(--muted-foreground); }
+.heading { display: flex; flex-wrap: wrap; align-items: baseline; gap: 0.1rem 1rem; margin-bottom: 0.5rem; }
+.pair .heading { flex-direction: column; }
+.hint { margin: 0; font-size: 0.87rem; color: var(--muted-foreground); }
+.toolbar { display: flex; flex-wrap: wrap; align-items: center; gap: 0.4rem 0.75rem; }
+.finding { margin: 0.4rem 0 0; }
+
+#curves { --plot-height: 17rem; }
 #amounts { --plot-height: 6.5rem; }
 #brush { cursor: crosshair; touch-action: pan-y; user-select: none; }
 #seasons { --column-gap: 0.7%; }
@@ -73,6 +79,11 @@ main { display: grid; grid-template-columns: minmax(0, 1fr); gap: 1.25rem; align
 
 @media (width >= 60rem) {
   .page { grid-template-columns: 16.5rem minmax(0, 1fr); }
+}
+
+@media (width >= 76rem) {
+  .masthead { display: grid; grid-template-columns: auto 1fr; align-items: center; column-gap: 3rem; }
+  .masthead .eyebrow { grid-column: 1 / -1; }
 }
 
 @media (prefers-reduced-motion: reduce) {

@@ -2,6 +2,7 @@ import widgets/tooltips { Tooltips }
 import ./dashboard
 import ./sample/tariffs { year }
 import ./views/amounts { Amounts, cancel_drag }
+import ./views/curves { Curves }
 import ./views/filters { Filters }
 import ./views/habits { Rhythms, Seasons }
 import ./views/summary { Summary }
@@ -16,6 +17,7 @@ view Page() {
       if dashboard.receipts.is_empty() {
         <p class="empty">"No transfers match these choices. Widen them, or press Show all."</p>
       } else {
+        <Curves/>
         <div class="pair"><Rhythms/><Seasons/></div>
       }
     </main>

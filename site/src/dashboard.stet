@@ -1,4 +1,5 @@
 // The state that all of the page's panels share.
+import ./charts/scales { Logarithmic }
 import ./rules/bands { Span }
 import ./rules/cost { Method }
 import ./rules/market { Destination }
@@ -12,6 +13,7 @@ pub var chosen = Selection {}
 
 pub live receipts = @chosen.pick(@books.receipts)
 pub live overall = totals.total(@receipts)
+pub live amount_scale = Logarithmic { low: @chosen.amounts.low(), high: @chosen.amounts.high() }
 
 pub fn toggle_destination(destination: Destination) {
   toggle(edit @chosen.destinations, destination)

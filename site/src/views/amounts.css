@@ -1,4 +1,3 @@
-.toolbar { display: flex; flex-wrap: wrap; align-items: center; gap: 0.4rem 0.75rem; }
 .veil { position: absolute; inset-block: 0; background: color-mix(in srgb, var(--panel) 76%, transparent); pointer-events: none; }
 .before { left: 0; border-right: 2px solid var(--foreground); }
 .after { right: 0; border-left: 2px solid var(--foreground); }

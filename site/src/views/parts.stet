@@ -32,8 +32,10 @@ pub view MethodKey() {
 
 pub view Panel(title: Str, hint: Str, children: view(), ...section) {
   <section class="panel" ...>
-    <h2>{title}</h2>
-    <p class="hint">{hint}</p>
+    <div class="heading">
+      <h2>{title}</h2>
+      <p class="hint">{hint}</p>
+    </div>
     children()
   </section>
 }

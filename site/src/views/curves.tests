@@ -1,0 +1,40 @@
+import test_tabs { BrowserTab, css, open_tab }
+
+with test_tabs
+
+fn path_of(tab: BrowserTab, mark: Str) -> Text {
+  tab.attribute(css("#curves {mark}"), "d") else panic("that isn't a path")
+}
+
+test "the curves follow the selection, and the switch takes the markup out" {
+  tab = open_tab("/")
+  expect tab.texts(css(".readout b")) == ["At $200", "5.5%", "5.0%", "3.9%"]
+  expect tab.texts(css("#curves .finding b")) == ["80.7%"]
+  expect tab.is_visible("Off the top of the chart: 13 transfers.")
+  tab.click("Count the hidden markup")
+  expect tab.texts(css(".readout b")) == ["At $200", "4.3%", "2.8%", "0.3%"]
+  expect tab.texts(css("#curves .finding b")) == ["39.0%"]
+  tab.click("India")
+  expect tab.texts(css(".readout b")) == ["At $200", "3.0%", "1.7%"]
+  expect tab.count(css("#curves .curve")) == 2
+}
+
+test "the chart zooms to the brush, and draws each dot and curve where it belongs" {
+  tab = open_tab("/")
+  tab.click("India")
+  tab.type("From $20", "17")
+  expect tab.texts(css("#curves .across span"))
+    == ["$1,000", "$1,500", "$2,000", "$3,000", "$5,000"]
+  expect tab.texts(css("#curves .up span")).last() == "4%"
+  expect path_of(tab, ".dots.by-cash").bytes.count(c => c == 'M') == 17
+  expect path_of(tab, ".dots.by-cash").starts_with("M5.9 30.18h0")
+  expect path_of(tab, ".curve.by-cash").starts_with("M0.0 32.09L")
+  expect path_of(tab, ".curve.by-cash").ends_with("L100.0 39.07")
+}
+
+test "the readout follows the pointer" {
+  tab = open_tab("/")
+  area = css("#curves .area")
+  tab.point_at(area, tab.bounding_box(area).width / 2.0, 30.0)
+  expect tab.texts(css(".readout b")) == ["At $316", "3.9%", "4.0%", "3.8%"]
+}
