@@ -2,6 +2,7 @@ import widgets/tooltips { Tooltips }
 import ./dashboard
 import ./sample/tariffs { year }
 import ./views/amounts { Amounts, cancel_drag }
+import ./views/cheapest { Cheapest }
 import ./views/curves { Curves }
 import ./views/filters { Filters }
 import ./views/habits { Rhythms, Seasons }
@@ -20,6 +21,7 @@ view Page() {
         <Curves/>
         <div class="pair"><Rhythms/><Seasons/></div>
       }
+      <Cheapest/>
     </main>
     <Tooltips/>
   </div>

@@ -1,0 +1,101 @@
+// Which method was cheapest for each amount. Prices and availability change daily and differ by
+// destination, so this shows one day's boards, and never averages across them.
+import markup
+import ../dashboard
+import ../rules/break_even { Stretch, break_evens, stretches }
+import ../rules/market { Board, Destination }
+import ../sample/tariffs { days }
+import ../words { dollars }
+import ./filters
+import ./parts { MethodKey, MethodName, Panel }
+
+var day_index = days.size - 1
+var clicked = Destination.mexico
+
+live day = days[@day_index]
+live listed = filters.dearest_first.filter(it => dashboard.chosen.has_destination(it))
+live opened = if @listed.has(@clicked) { @clicked } else { @listed[0] }
+
+fn board_for(destination: Destination) -> Board {
+  dashboard.books.prices.board(destination, @day) else panic("every day has prices")
+}
+
+pub view Cheapest() {
+  live board = board_for(@opened)
+
+  <Panel
+    id="cheapest"
+    title="Where the cheapest method changes"
+    hint="A low fee wins on small amounts, and a good rate on large ones. Click a row to look closer."
+  >
+    <div class="toolbar">
+      <MethodKey/>
+      <div class="day end">
+        <b>"Prices on {words.date(@day)}"</b>
+        <input
+          type="range"
+          aria-label="Day"
+          aria-valuetext={words.date(@day)}
+          min="0"
+          max={days.size - 1}
+          value={edit @day_index}
+        />
+      </div>
+    </div>
+    <div class="strips">
+      for destination in @listed { <Strip board={board_for(destination)}/> }
+    </div>
+    <h3>"Sending to {@opened.place} on {words.date(@day)}"</h3>
+    <BreakEvens board={@board}/>
+  </Panel>
+}
+
+view Strip(board: Board) {
+  live span = dashboard.chosen.amounts
+  live found = stretches(board, @span.low(), @span.high())
+
+  <button
+    id="strip-{board.destination.name}"
+    class="plain choice strip"
+    aria-pressed={board.destination == @opened}
+    on.click={@clicked = board.destination}
+  >
+    <span>"{board.destination.flag} {board.destination.label}"</span>
+    <span class="track">
+      for stretch in @found key stretch.offer.method { <Segment stretch={stretch}/> }
+    </span>
+  </button>
+}
+
+view Segment(stretch: Stretch) {
+  live method = stretch.offer.method
+  live left = dashboard.amount_scale.at(F64(stretch.from))
+  live right = min(dashboard.amount_scale.at(F64(stretch.to + 1)), 100.0)
+  live tip = "{@method.label} is cheapest from {dollars(stretch.from)} to {dollars(stretch.to)}"
+
+  <span
+    class="segment by-{@method.name}"
+    style.left="{@left}%"
+    style.width="{(@right - @left).round_to(2)}%"
+    data-tip={markup.attribute_text(@tip)}
+  >
+    <b>{dollars(stretch.from)}</b> " " <span>{@method.noun}</span>
+  </span>
+}
+
+view BreakEvens(board: Board) {
+  live found = break_evens(board)
+
+  <ul class="break-evens">
+    for crossing in @found key (crossing.winner, crossing.loser) {
+      <li>
+        <MethodName method={crossing.winner}/>
+        " beats {crossing.loser.noun} from "
+        <b>{dollars(crossing.amount)}</b>
+      </li>
+    }
+    if @found.is_empty() {
+      <li>"No method overtakes another here, whatever the amount."</li>
+    }
+  </ul>
+}
