@@ -60,6 +60,7 @@ main { display: grid; grid-template-columns: minmax(0, 1fr); gap: 1.25rem; align
 #curves { --plot-height: 17rem; }
 #amounts { --plot-height: 6.5rem; }
 #brush { cursor: crosshair; touch-action: pan-y; user-select: none; }
+#gaps { cursor: crosshair; }
 #seasons { --column-gap: 0.7%; }
 
 .ranking { display: grid; gap: 0.8rem; margin: 0.8rem 0 0; padding: 0; list-style: none; }

@@ -63,3 +63,21 @@ pub fn Market.board(self, destination: Destination, day: Date) -> read Board? {
 
   @boards.get((destination, day))
 }
+
+// The first and last day of each run of these days on which a method wasn't on offer.
+pub fn Market.closures(
+  self,
+  destination: Destination,
+  method: Method,
+  days: [Date],
+) -> List<(Date, Date)> {
+  var runs = List<(Date, Date)>(), was_closed = false
+  for day in days {
+    is_closed = @board(destination, day)?.offer(method) is none
+    if is_closed and not was_closed { runs.push((day, day)) }
+    if is_closed { runs[runs.size - 1].1 = day }
+    was_closed = is_closed
+  }
+
+  runs
+}

@@ -8,6 +8,7 @@ import ../sample/tariffs { days }
 import ../words { dollars }
 import ./filters
 import ./parts { MethodKey, MethodName, Panel }
+import ./quotes { Quotes }
 
 var day_index = days.size - 1
 var clicked = Destination.mexico
@@ -47,6 +48,7 @@ pub view Cheapest() {
     </div>
     <h3>"Sending to {@opened.place} on {words.date(@day)}"</h3>
     <BreakEvens board={@board}/>
+    <Quotes board={@board}/>
   </Panel>
 }
 

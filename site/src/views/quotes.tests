@@ -1,0 +1,50 @@
+import test_tabs { css, open_tab }
+
+with test_tabs
+
+test "each method's quote adds up, and the cheapest changes with the amount" {
+  tab = open_tab("/")
+  expect tab.is_visible("At the midmarket rate, $1 = 16.80 MXN")
+  expect tab.texts(css(".quote.by-cash dd")) == ["$3.99", "$3.93", "$7.92", "3,294.00 MXN"]
+  expect tab.texts(css(".quote .badge")) == ["$3.74 more", "Cheapest", "$0.95 more"]
+  tab.type("Dollars to send", "1000")
+  expect tab.texts(css(".quote .badge")) == ["Cheapest", "$5.31 more", "$20.07 more"]
+}
+
+test "an amount that the bank wouldn't send gets no quote" {
+  tab = open_tab("/")
+  for typed in ["", "19", "5001", "-200", "99.5", "lots"] {
+    tab.type("Dollars to send", typed)
+    expect tab.count(css(".quote dd")) == 0
+    expect tab.texts(css(".quote.by-cash p")) == ["Enter whole dollars from 20 to 5,000."]
+  }
+}
+
+test "a method that's suspended has no quote and no line" {
+  tab = open_tab("/")
+  tab.type("Day", "120")
+  expect tab.texts(css(".quote.by-wallet p"))
+    == ["Not offered on this day, so it isn’t an alternative."]
+  expect tab.texts(css(".quote small"))
+    == ["Offered all year", "Offered all year", "Unavailable Apr 20 to May 17"]
+  expect tab.count(css("#gaps .curve")) == 2
+}
+
+test "a line starts at its extra cost, and lies on the axis where it's cheapest" {
+  tab = open_tab("/")
+  expect tab.texts(css(".crossing")) == ["$145", "$298", "$531"]
+  expect tab.texts(css("#cheapest .up span")).last() == "$15"
+
+  // At $20, a deposit costs $10.157 and a wallet $2.228, and $7.929 is 52.86% of the way up.
+  line = tab.attribute(css("#gaps .by-bank"), "d") else ""
+  expect line.starts_with("M0.0 47.14L") and line.ends_with("L100.0 100.00")
+}
+
+test "clicking the chart tries the amount under the pointer" {
+  tab = open_tab("/")
+  tab.type("Up to $5,000", "0")
+  tab.point_at(css("#gaps"), tab.bounding_box(css("#gaps")).width / 2.0, 30.0)
+  tab.pointer_down()
+  tab.pointer_up()
+  expect tab.value("Dollars to send") == "22"
+}
