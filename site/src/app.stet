@@ -6,6 +6,7 @@ import ./views/cheapest { Cheapest }
 import ./views/curves { Curves }
 import ./views/filters { Filters }
 import ./views/habits { Rhythms, Seasons }
+import ./views/losses { LossesByChoice, LossesByDestination }
 import ./views/summary { Summary }
 
 view Page() {
@@ -22,6 +23,9 @@ view Page() {
         <div class="pair"><Rhythms/><Seasons/></div>
       }
       <Cheapest/>
+      if not dashboard.receipts.is_empty() {
+        <div class="pair"><LossesByChoice/><LossesByDestination/></div>
+      }
     </main>
     <Tooltips/>
   </div>

@@ -1,0 +1,1 @@
+.bar { height: 8px; }
