@@ -4,6 +4,7 @@ import ./sample/tariffs { year }
 import ./views/amounts { Amounts, cancel_drag }
 import ./views/cheapest { Cheapest }
 import ./views/curves { Curves }
+import ./views/customers { Customers }
 import ./views/filters { Filters }
 import ./views/habits { Rhythms, Seasons }
 import ./views/losses { LossesByChoice, LossesByDestination }
@@ -21,6 +22,7 @@ view Page() {
       } else {
         <Curves/>
         <div class="pair"><Rhythms/><Seasons/></div>
+        <Customers/>
       }
       <Cheapest/>
       if not dashboard.receipts.is_empty() {
