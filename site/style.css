@@ -61,6 +61,8 @@ main { display: grid; grid-template-columns: minmax(0, 1fr); gap: 1.25rem; align
 #amounts { --plot-height: 6.5rem; }
 #brush { cursor: crosshair; touch-action: pan-y; user-select: none; }
 #gaps { cursor: crosshair; }
+#statement { width: min(70rem, 100vw - 1rem); max-width: none; }
+:root:has(:modal) { overflow: hidden; }
 #seasons { --column-gap: 0.7%; }
 
 .ranking { display: grid; gap: 0.8rem; margin: 0.8rem 0 0; padding: 0; list-style: none; }

@@ -15,7 +15,7 @@ view Page() {
     <Masthead/>
     <Filters/>
     <main>
-      <Summary/>
+      <Summary sum={dashboard.overall}/>
       <Amounts/>
       if dashboard.receipts.is_empty() {
         <p class="empty">"No transfers match these choices. Widen them, or press Show all."</p>

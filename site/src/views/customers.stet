@@ -6,6 +6,7 @@ import ../rules/money { Usd }
 import ../rules/totals { total_by, zero }
 import ../words { dollars, percent, usd }
 import ./parts { CostBar, CostKey, Panel }
+import ./statement { Statement }
 
 data Row {
   id: Int,
@@ -29,6 +30,8 @@ const columns: List<data_table.Column> = [
   column("share", "Cost as %", searchable: false),
   column("lost", "Lost", searchable: false),
 ]
+
+var opened: Int? = none
 
 live sums = total_by(dashboard.receipts, receipt => receipt.transfer.customer_id)
 live highest = @sums.values().map(sum => sum.cost_percent()).max() else 0.0
@@ -84,11 +87,12 @@ pub view Customers() {
     </data_table.Table>
     <data_table.Footer table={@table}/>
   </Panel>
+  if @opened is some(id) { <Statement customer_id={id} on.close={@opened = none}/> }
 }
 
 view Cell(row: Row, field: Str) {
   match field {
-    "name" => "{row.name}"
+    "name" => <button class="link row-link" on.click={@opened = row.id}>{row.name}</button>
     "sends_to" => "{row.sends_to}"
     "count" => "{row.count}"
     "sent" => "{dollars(row.sent.to_int(:down))}"

@@ -1,29 +1,27 @@
-import ../dashboard
+import ../rules/totals { Totals }
 import ../words { percent, transfers, usd }
 
-pub view Summary() {
-  live sum = dashboard.overall
-
+pub view Summary(sum: Totals) {
   <section class="summary" aria-label="Totals">
     <dl>
-      <Figure label="Visible fees" figure={usd(@sum.cost.fee)} class="fee">
+      <Figure label="Visible fees" figure={usd(sum.cost.fee)} class="fee">
         "shown on the receipt"
       </Figure>
-      <Figure label="Exchange markup" figure={usd(@sum.cost.markup)} class="markup">
+      <Figure label="Exchange markup" figure={usd(sum.cost.markup)} class="markup">
         "hidden in the rate"
       </Figure>
-      <Figure label="Total cost" figure={usd(@sum.cost.total)} class="total">
-        "{percent(@sum.cost_percent())} of what was sent"
+      <Figure label="Total cost" figure={usd(sum.cost.total)} class="total">
+        "{percent(sum.cost_percent())} of what was sent"
       </Figure>
-      <Figure label="Lost to dearer methods" figure={usd(@sum.lost)} class="lost">
-        "on {@sum.overpaid.with_commas()} of {transfers(@sum.count)}"
+      <Figure label="Lost to dearer methods" figure={usd(sum.lost)} class="lost">
+        "on {sum.overpaid.with_commas()} of {transfers(sum.count)}"
       </Figure>
     </dl>
     <p>
-      "Customers handed over "
-      <b>{usd(@sum.sent + @sum.cost.fee)}</b>
-      ". What reached their families was worth "
-      <b>{usd(@sum.arrived)}</b> ", converted at each day’s midmarket rate."
+      "Of "
+      <b>{usd(sum.sent + sum.cost.fee)}</b>
+      " handed over, what reached home was worth "
+      <b>{usd(sum.arrived)}</b> ", converted at each day’s midmarket rate."
     </p>
   </section>
 }

@@ -1,0 +1,28 @@
+import test_tabs { css, open_tab, wait }
+
+with test_tabs
+
+test "a customer's receipts show how each cost came about" {
+  tab = open_tab("/")
+  tab.click("Bola Okafor")
+  expect tab.texts(css("#statement .figure")) == ["$299.53", "$151.14", "$450.67", "$275.30"]
+  expect tab.texts(css("#statement tbody :is(td, th)"))[..10] == [
+    "Jan 4", "Cash pickup", "$35", "1,377.17 NGN", "1,462.63 NGN", "$5.99", "$2.05", "$8.04",
+    "Mobile wallet", "$5.96",
+  ]
+  tab.press("escape")
+  expect tab.count(css("#statement")) == 0
+  tab.click("Cash pickup")
+  tab.click("Bola Okafor")
+  expect tab.is_visible("Sends every week · 38 of 53 transfers selected")
+  tab.click("Close")
+  expect tab.count(css("#statement")) == 0
+}
+
+test "someone who sends to two countries has a total in each currency" {
+  tab = open_tab("/")
+  tab.type("Find a customer", "Jorge Morales")
+  wait(1s)
+  tab.click("Jorge Morales")
+  expect tab.texts(css(".received b")) == ["23,669.90 MXN and 25,047.10 GTQ"]
+}
