@@ -19,7 +19,13 @@ pub fn Linear.at(self, value: F64) -> F64 { (100.0 * value / (@step * F64(@steps
 pub fn Linear.ticks(self, prefix: Str = "", suffix: Str = "") -> List<Tick> {
   List.filled_by(@steps + 1, i => {
     value = @step * F64(i)
-    Tick { at: @at(value), label: "{prefix}{value.to_fixed(0)}{suffix}" }
+    number = if @step >= 1000.0 and i > 0 {
+      "{(value / 1000.0).to_fixed(0)}k"
+    } else {
+      value.to_fixed(0)
+    }
+
+    Tick { at: @at(value), label: "{prefix}{number}{suffix}" }
   })
 }
 

@@ -1,6 +1,6 @@
 // The histogram of amounts, and the brush that selects a range of them.
 import widgets/range_slider { Range, Slider }
-import ../charts/columns { Columns, count_by_method }
+import ../charts/columns { Columns, stack_by_method }
 import ../charts/scales { Tick }
 import ../dashboard
 import ../rules/bands { Band, Span, all_amounts, band_count, band_of }
@@ -16,8 +16,9 @@ var drag: Drag? = none
 live span = dashboard.chosen.amounts
 live any_amount = Selection { ..dashboard.chosen, amounts: all_amounts }
 
-live histogram = count_by_method(
+live histogram = stack_by_method(
   @any_amount.pick(dashboard.books.receipts),
+  :transfers,
   List.filled_by(band_count, band => describe(Span.between(band, band))),
   receipt => band_of(receipt.transfer.amount),
 )
@@ -64,7 +65,7 @@ pub view Amounts() {
   <Panel
     id="amounts"
     title="How much they send"
-    hint="Drag across the bars to choose a range of amounts. The rest of the page follows."
+    hint="The bars count transfers. Drag across them to choose a range of amounts."
   >
     <div class="toolbar">
       <MethodKey/>
@@ -79,6 +80,7 @@ pub view Amounts() {
     </div>
     <Columns
       stacks={@histogram}
+      measure={:transfers}
       across={ticks()}
       id="brush"
       aria-label="Transfers of each amount, by method"

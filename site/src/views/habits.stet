@@ -1,4 +1,4 @@
-import ../charts/columns { Columns, count_by_method }
+import ../charts/columns { Columns, stack_by_method }
 import ../charts/scales { Tick }
 import ../dashboard
 import ../rules/ledger { Habit }
@@ -32,12 +32,18 @@ pub view Rhythms() {
 }
 
 pub view Seasons() {
-  live months = count_by_method(dashboard.receipts, month_names, it => it.transfer.day.month - 1)
+  live months =
+    stack_by_method(dashboard.receipts, :dollars, month_names, it => it.transfer.day.month - 1)
   live ticks =
     List.filled_by(12, i => Tick { at: (F64(i) + 0.5) * 100.0 / 12.0, label: month_names[i] })
 
-  <Panel id="seasons" title="When they send" hint="The number of transfers in each month.">
+  <Panel id="seasons" title="When they send" hint="The dollars sent in each month.">
     <MethodKey/>
-    <Columns stacks={@months} across={@ticks} aria-label="Transfers in each month, by method"/>
+    <Columns
+      stacks={@months}
+      measure={:dollars}
+      across={@ticks}
+      aria-label="Dollars sent in each month, by method"
+    />
   </Panel>
 }

@@ -10,12 +10,12 @@ test "each habit's cost follows the selection" {
   expect tab.is_visible("Every two weeks $242.31 on average")
 }
 
-test "each month's column counts the selected transfers" {
+test "each month's column adds up the selected transfers" {
   tab = open_tab("/")
   tab.click("Nigeria")
   september = "#seasons .stacks > :nth-child(9)"
   expect tab.attribute(css(september), "data-tip")
-    == "Sep: 14 by bank deposit, 0 by cash pickup, 12 by mobile wallet"
-  expect tab.texts(css("#seasons .up span")).last() == "40"
-  expect tab.attribute(css("{september} .by-bank"), "style") == "height: 35%;"
+    == "Sep: $5,325 by bank deposit, $0 by cash pickup, $5,805 by mobile wallet"
+  expect tab.texts(css("#seasons .up span")).last() == "$20k"
+  expect tab.attribute(css("{september} .by-bank"), "style") == "height: 26.63%;"
 }
