@@ -40,6 +40,13 @@ fn band_under(pointer: PointerEvent) -> Band {
   (pointer.x / pointer.width * F64(band_count)).floor().to_int_clamped(0, band_count - 1)
 }
 
+// Returns none unless this is the pointer that's dragging.
+fn covered_by(pointer: PointerEvent) -> Span? {
+  held = try @drag
+  if held.pointer != pointer.id { return none }
+  Span.between(held.anchor, band_under(pointer))
+}
+
 fn start_drag(pointer: PointerEvent) {
   if pointer.button != 0 or @drag is some(held) and held.pointer != pointer.id { return }
   @drag = Drag { pointer: pointer.id, anchor: band_under(pointer), before: @span }
@@ -47,13 +54,17 @@ fn start_drag(pointer: PointerEvent) {
 }
 
 fn move_drag(pointer: PointerEvent) {
-  if @drag is some(held) and held.pointer == pointer.id {
-    dashboard.choose_amounts(Span.between(held.anchor, band_under(pointer)))
-  }
+  covered = covered_by(pointer) else return
+
+  // A finger that hasn't left its first band may only be scrolling the page.
+  if pointer.touch and covered.first == covered.last and @drag?.before == @span { return }
+  dashboard.choose_amounts(covered)
 }
 
 fn end_drag(pointer: PointerEvent) {
-  if @drag?.pointer == pointer.id { @drag = none }
+  covered = covered_by(pointer) else return
+  dashboard.choose_amounts(covered)
+  @drag = none
 }
 
 pub fn cancel_drag() {

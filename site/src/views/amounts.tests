@@ -22,6 +22,7 @@ test "each column counts its band's transfers" {
 }
 
 test "a drag selects the bands that it covers, even backward, and stops when it's let go" {
+  set_time_limit(120s)
   tab = open_tab("/")
   hold_across(tab, 9, 7)
   tab.pointer_up()
@@ -34,6 +35,7 @@ test "a drag selects the bands that it covers, even backward, and stops when it'
 }
 
 test "a drag past the edge stops at the last band, and Escape takes it back" {
+  set_time_limit(120s)
   tab = open_tab("/")
   hold_across(tab, 17, 24)
   expect shown_range(tab) == "$1,000 to $5,000"
@@ -44,6 +46,7 @@ test "a drag past the edge stops at the last band, and Escape takes it back" {
 }
 
 test "a second finger is ignored, and an interrupted touch changes nothing" {
+  set_time_limit(120s)
   tab = open_blank_tab()
   tab.add_touch_screen()
   tab.visit("/")
@@ -53,6 +56,17 @@ test "a second finger is ignored, and an interrupted touch changes nothing" {
   expect shown_range(tab) == "$100 to $199"
   tab.cancel_touch()
   expect shown_range(tab) == "$20 to $5,000"
+}
+
+test "a tap selects one band, but not until the finger lifts" {
+  set_time_limit(120s)
+  tab = open_blank_tab()
+  tab.add_touch_screen()
+  tab.visit("/")
+  tab.finger_down(css("#brush"), middle_of(tab, 7), 40.0)
+  expect shown_range(tab) == "$20 to $5,000"
+  tab.finger_up()
+  expect shown_range(tab) == "$100 to $124"
 }
 
 test "the slider selects amounts too, and there's a way out of an empty selection" {

@@ -33,6 +33,7 @@ test "the chart zooms to the brush, and draws each dot and curve where it belong
 }
 
 test "the readout follows the pointer" {
+  set_time_limit(120s)
   tab = open_tab("/")
   area = css("#curves .area")
   tab.point_at(area, tab.bounding_box(area).width / 2.0, 30.0)

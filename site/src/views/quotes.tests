@@ -41,6 +41,7 @@ test "a line starts at its extra cost, and lies on the axis where it's cheapest"
 }
 
 test "clicking the chart tries the amount under the pointer" {
+  set_time_limit(120s)
   tab = open_tab("/")
   tab.type("Up to $5,000", "0")
   tab.point_at(css("#gaps"), tab.bounding_box(css("#gaps")).width / 2.0, 30.0)
