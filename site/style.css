@@ -44,12 +44,12 @@ main { display: grid; grid-template-columns: minmax(0, 1fr); gap: 1.25rem; align
 
 .masthead { grid-column: 1 / -1; }
 .masthead h1 { margin: 0.2rem 0 0.4rem; font-size: clamp(2rem, 5vw, 3.2rem); line-height: 1.05; }
-.masthead p { max-width: 46rem; margin: 0; font-size: 1.05rem; color: var(--muted-foreground); }
+.masthead p { max-width: 46rem; margin: 0; font-size: 1rem; color: var(--muted-foreground); }
 .masthead b { color: var(--series); }
 .masthead .eyebrow { font-size: 0.75rem; font-weight: 600; letter-spacing: 0.08em; text-transform: uppercase; }
 
 .pair { display: grid; grid-template-columns: repeat(auto-fit, minmax(min(22rem, 100%), 1fr)); gap: 1.25rem; }
-.panel { position: relative; padding: 1.1rem clamp(0.75rem, 2vw, 1.4rem); border: 1px solid var(--border); border-radius: var(--radius); background: var(--panel); }
+.panel { --background: var(--panel); scroll-margin-top: 1rem; position: relative; padding: 1.1rem clamp(0.75rem, 2vw, 1.4rem); border: 1px solid var(--border); border-radius: var(--radius); background: var(--panel); }
 .panel h2 { margin: 0; font-size: 1.4rem; }
 .heading { display: flex; flex-wrap: wrap; align-items: baseline; gap: 0.1rem 1rem; margin-bottom: 0.5rem; }
 .pair .heading { flex-direction: column; }

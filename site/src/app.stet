@@ -8,6 +8,7 @@ import ./views/customers { Customers }
 import ./views/filters { Filters }
 import ./views/habits { Rhythms, Seasons }
 import ./views/losses { LossesByChoice, LossesByDestination }
+import ./views/notes { Notes }
 import ./views/summary { Summary }
 
 view Page() {
@@ -28,6 +29,7 @@ view Page() {
       if not dashboard.receipts.is_empty() {
         <div class="pair"><LossesByChoice/><LossesByDestination/></div>
       }
+      <Notes/>
     </main>
     <Tooltips/>
   </div>
@@ -40,7 +42,10 @@ view Masthead() {
     <p>
       "Every transfer has two prices: the " <b class="fee">"fee"</b> " on the receipt, and the "
       <b class="markup">"markup"</b>
-      " between the bank’s exchange rate and the neutral midmarket one. Add them up to see who pays the most."
+      " between the bank’s exchange rate and the neutral midmarket one. Add them up to see "
+      <a href="#customers">"who pays the most"</a> ", "
+      <a href="#cheapest">"which method is cheapest"</a> " and "
+      <a href="#choice-losses">"what the dearer ones lost"</a> "."
     </p>
   </header>
 }

@@ -9,3 +9,24 @@ test "the page opens on the whole year's totals" with test_tabs {
   expect tab.is_visible("3.6% of what was sent") and tab.is_visible("on 2,538 of 4,265 transfers")
   expect tab.texts(css(".summary b")) == ["$1,591,178.00", "$1,534,445.65"]
 }
+
+test "the page fits a small phone, a tablet and a small laptop" with test_tabs {
+  set_time_limit(120s)
+  tab = open_tab("/")
+  for width in [340, 700, 980] {
+    tab.resize(width, 800)
+    expect not tab.overflows_horizontally(css("html"))
+  }
+}
+
+test "a link to a panel keeps the selection" with test_tabs {
+  tab = open_tab("/")
+  tab.click("India")
+  tab.click("which method is cheapest")
+  expect tab.is_visible("353 transfers")
+}
+
+test "random use never breaks the page" with test_tabs {
+  set_time_limit(120s)
+  open_tab("/").run_random_steps(80)
+}

@@ -1,5 +1,6 @@
 // How the page writes numbers and dates.
 import time { Date }
+import ./rules/bands { Span }
 import ./rules/money { Usd }
 
 pub const month_names: List<Text> = [
@@ -13,6 +14,8 @@ pub fn usd(sum: Usd) -> Text {
 }
 
 pub fn dollars(amount: Int) -> Text { "${amount.with_commas()}" }
+
+pub fn range(amounts: Span) -> Text { "{dollars(amounts.low())} to {dollars(amounts.high())}" }
 
 pub fn percent(share: F64) -> Text { "{share.to_fixed(1)}%" }
 

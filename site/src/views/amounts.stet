@@ -19,11 +19,9 @@ live any_amount = Selection { ..dashboard.chosen, amounts: all_amounts }
 live histogram = stack_by_method(
   @any_amount.pick(dashboard.books.receipts),
   :transfers,
-  List.filled_by(band_count, band => describe(Span.between(band, band))),
+  List.filled_by(band_count, band => words.range(Span.between(band, band))),
   receipt => band_of(receipt.transfer.amount),
 )
-
-fn describe(amounts: Span) -> Text { "{dollars(amounts.low())} to {dollars(amounts.high())}" }
 
 fn left_edge(band: Int) -> F64 { 100.0 * F64(band) / F64(band_count) }
 
@@ -80,7 +78,7 @@ pub view Amounts() {
   >
     <div class="toolbar">
       <MethodKey/>
-      <b class="range end">{describe(@span)}</b>
+      <b class="range end">{words.range(@span)}</b>
       <button
         class="small"
         disabled={@span == all_amounts}

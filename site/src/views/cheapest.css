@@ -1,4 +1,4 @@
-.day { display: grid; grid-template-columns: 8.2rem 1fr; align-items: center; width: min(28rem, 100%); }
+.day { display: grid; grid-template-columns: 8.2rem 1fr; align-items: center; width: min(25rem, 100%); }
 .day input { width: 100%; min-width: 0; }
 .strips { display: grid; gap: 1px; margin: 0.6rem -0.5rem 0; }
 .strip { display: grid; grid-template-columns: 7.5rem 1fr; align-items: center; padding: 0.3rem 0.5rem; border-radius: 6px; }

@@ -30,6 +30,7 @@ pub view Cheapest() {
     hint="A low fee wins on small amounts, and a good rate on large ones. Click a row to look closer."
   >
     <div class="toolbar">
+      <p class="hint">"Cheapest from each amount up:"</p>
       <MethodKey/>
       <div class="day end">
         <b>"Prices on {words.date(@day)}"</b>

@@ -1,5 +1,5 @@
 aside { display: grid; gap: 0.7rem; align-content: start; }
-.selected { display: flex; align-items: center; justify-content: space-between; font-weight: 700; }
+.selected { display: flex; align-items: center; justify-content: space-between; }
 .selected, .keys, h2 { padding-inline: 0.55rem; }
 h2 { grid-column: 1 / -1; margin: 0.2rem 0; font: 700 0.72rem var(--font-sans); letter-spacing: 0.08em; text-transform: uppercase; }
 .choices { display: grid; grid-template-columns: repeat(auto-fill, minmax(10.5rem, 1fr)); gap: 2px; }

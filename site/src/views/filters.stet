@@ -30,7 +30,10 @@ pub live dearest_first =
 pub view Filters() {
   <aside aria-label="Filters">
     <div class="selected">
-      <span role="status">{words.transfers(dashboard.overall.count)}</span>
+      <div role="status">
+        <b>{words.transfers(dashboard.overall.count)}</b>
+        <div class="hint">"of {words.range(dashboard.chosen.amounts)}"</div>
+      </div>
       <button
         class="small"
         disabled={dashboard.chosen == Selection {}}

@@ -28,5 +28,6 @@ b { color: var(--foreground); }
 
 @container (width < 46rem) {
   dl { grid-template-columns: 1fr 1fr; }
+  dl > div { padding: 0.7rem; }
   .total::before { content: none; }
 }
