@@ -41,6 +41,8 @@ fn overtakes_at(offer: Offer, other: Offer, midmarket: Rate) -> Amount? {
 
 // Every crossing between two of the board's methods, from the smallest amount up.
 pub fn break_evens(board: Board) -> List<BreakEven> {
+  claim every crossing in result { is_on(board, crossing) }
+
   var found = List<BreakEven>()
   for offer in board.offers {
     for other in board.offers {
@@ -50,6 +52,17 @@ pub fn break_evens(board: Board) -> List<BreakEven> {
   }
 
   found.sorted_by(crossing => crossing.amount)
+}
+
+// The crossing is between two methods that are both on the board.
+spec fn is_on(board: Board, crossing: BreakEven) -> Bool {
+  any offer in board.offers {
+    any other in board.offers {
+      offer.method == crossing.winner
+        and other.method == crossing.loser
+        and overtakes_at(offer, other, board.midmarket) == some(crossing.amount)
+    }
+  }
 }
 
 // A tie goes to the lower fee, which was ahead until then, so a stretch starts at a break-even.

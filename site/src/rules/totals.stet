@@ -62,9 +62,13 @@ pub fn total_by<K: Key + Owned + Copy>(
   claim result.values().sum(sum => sum.lost) == receipts.sum(it => it.lost)
 
   var sums = Map<K, Totals>()
-  for receipt in receipts {
-    edit sum = sums.get_or_insert(key(receipt), zero)
-    sum = sum.plus(receipt)
+  for at, receipt in receipts {
+    invariant sums.values().sum(sum => sum.count) == at
+    invariant sums.values().sum(sum => sum.cost.total) == receipts[..at].sum(it => it.cost.total)
+    invariant sums.values().sum(sum => sum.lost) == receipts[..at].sum(it => it.lost)
+
+    group = key(receipt)
+    sums[group] = (sums.get(group) else zero).plus(receipt)
   }
 
   sums
