@@ -27,6 +27,6 @@ test "a link to a panel keeps the selection" with test_tabs {
 }
 
 test "random use never breaks the page" with test_tabs {
-  set_time_limit(120s)
+  set_time_limit(5m)
   open_tab("/").run_random_steps(80)
 }

@@ -1,4 +1,4 @@
-.veil { position: absolute; inset-block: 0; background: color-mix(in srgb, var(--panel) 76%, transparent); pointer-events: none; }
+.veil { position: absolute; inset-block: -1px; background: color-mix(in srgb, var(--panel) 76%, transparent); pointer-events: none; }
 .before { left: 0; border-right: 2px solid var(--foreground); }
 .after { right: 0; border-left: 2px solid var(--foreground); }
 .thumbs { margin: 0 var(--axis-overhang) 0 var(--axis-width); }

@@ -2,7 +2,7 @@
 import ../dashboard
 import ../rules/cost { Method }
 import ../rules/market { Board, Destination }
-import ../rules/money { Amount }
+import ../rules/money { Amount, Usd }
 import ../sample/tariffs { days }
 import ../words { usd }
 import ./gaps { Gaps }
@@ -54,6 +54,7 @@ view Price(board: Board, method: Method, amount: Amount) {
     <dt>"Fee"</dt><dd>{usd(price.fee)}</dd>
     <dt>"Markup at {offer.rate.label()}"</dt><dd>{usd(price.markup)}</dd>
     <dt class="sum">"Total cost"</dt><dd class="sum">{usd(price.total)}</dd>
+    <dt>"Sender pays"</dt><dd>{usd(Usd(amount) + price.fee)}</dd>
     <dt>"Family gets"</dt><dd>{offer.rate.convert(amount).label()}</dd>
   </dl>
 }

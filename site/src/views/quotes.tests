@@ -5,7 +5,8 @@ with test_tabs
 test "each method's quote adds up, and the cheapest changes with the amount" {
   tab = open_tab("/")
   expect tab.is_visible("At the midmarket rate, $1 = 16.80 MXN")
-  expect tab.texts(css(".quote.by-cash dd")) == ["$3.99", "$3.93", "$7.92", "3,294.00 MXN"]
+  expect tab.texts(css(".quote.by-cash dd"))
+    == ["$3.99", "$3.93", "$7.92", "$203.99", "3,294.00 MXN"]
   expect tab.texts(css(".quote .badge")) == ["$3.74 more", "Cheapest", "$0.95 more"]
   tab.type("Dollars to send", "1000")
   expect tab.texts(css(".quote .badge")) == ["Cheapest", "$5.31 more", "$20.07 more"]
