@@ -89,6 +89,7 @@ pub fn stretches(board: Board, low: Amount, high: Amount) -> List<Stretch> {
   if board.offers.is_empty() { return [] }
   var found: List<Stretch> = [Stretch { offer: cheapest(board, low), from: low, to: low }]
   for amount in low + 1..=high {
+    // Each amount extends the last stretch or starts a new one, so these hold for all before it.
     invariant found.size > 0 and covers(found, low, amount - 1)
     invariant every stretch in found { is_right(stretch, board) }
 

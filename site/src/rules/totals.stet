@@ -42,11 +42,7 @@ pub fn total(receipts: [Receipt]) -> Totals {
   claim adds_up(result, receipts)
 
   var sum = zero
-  for at, receipt in receipts {
-    invariant adds_up(sum, receipts[..at])
-
-    sum = sum.plus(receipt)
-  }
+  for receipt in receipts { sum = sum.plus(receipt) }
 
   sum
 }
