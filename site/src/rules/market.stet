@@ -56,7 +56,11 @@ pub type Market { boards: Map<(Destination, Date), Board> }
 
 pub fn Market.new() -> Market { Market { boards: Map() } }
 
-pub fn Market.post(edit self, board: Board) { @boards[(board.destination, board.day)] = board }
+pub fn Market.post(edit self, board: Board) {
+  claim @board(board.destination, board.day) == board
+
+  @boards[(board.destination, board.day)] = board
+}
 
 pub fn Market.board(self, destination: Destination, day: Date) -> read Board? {
   claim if result is some(board) { board.destination == destination and board.day == day }
