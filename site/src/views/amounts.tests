@@ -78,3 +78,14 @@ test "the slider selects amounts too, and there's a way out of an empty selectio
   tab.click("Show all")
   expect tab.value("Up to $5,000") == "23" and tab.count(css(".empty")) == 0
 }
+
+test "the histogram follows the destinations, and veils just the bands outside the brush" {
+  tab = open_tab("/")
+  tab.click("Kenya")
+  tab.type("From $20", "12")
+  tab.type("Up to $5,000", "17")
+  expect tab.attribute(css("#brush .stacks > :nth-child(8)"), "data-tip")
+    == "$100 to $124: 6 by bank deposit, 20 by cash pickup, 32 by mobile wallet"
+  expect tab.attribute(css(".veil.before"), "style") == "width: 50%;"
+  expect tab.attribute(css(".veil.after"), "style") == "left: 75%;"
+}

@@ -28,3 +28,9 @@ test "choices combine, and a method that's filtered out is still an alternative"
   tab.click("Show all")
   expect tab.is_visible("4,265 transfers") and tab.count(css("aside [aria-pressed=true]")) == 0
 }
+
+test "a method that isn't chosen keeps its figure" {
+  tab = open_tab("/")
+  tab.click("Cash pickup")
+  expect tab.texts(css("#methods b")) == ["3.3%", "3.8%", "3.8%"]
+}

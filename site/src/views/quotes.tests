@@ -50,3 +50,10 @@ test "clicking the chart tries the amount under the pointer" {
   tab.pointer_up()
   expect tab.value("Dollars to send") == "22"
 }
+
+test "a crossing is marked where its lines meet, and methods that aren't chosen fade" {
+  tab = open_tab("/")
+  expect tab.attribute(css(".crossing", text: "$298"), "style") == "left: 48.92%; bottom: 17.53%;"
+  tab.click("Cash pickup")
+  expect tab.count(css("#gaps .faint")) == 2 and tab.count(css("#gaps .faint.by-cash")) == 0
+}
