@@ -28,6 +28,9 @@ pub type Board {
   }
 
 pub fn Board.new(destination: Destination, day: Date, midmarket: money.UnitsPerDollar) -> Board {
+  claim result.destination == destination and result.day == day
+  claim result.midmarket.units == midmarket and result.offers.is_empty()
+
   Board {
     destination,
     day,
@@ -38,6 +41,8 @@ pub fn Board.new(destination: Destination, day: Date, midmarket: money.UnitsPerD
 
 pub fn Board.add(edit self, method: Method, fee: cost.Fee, rate: money.UnitsPerDollar) {
   require @offers.all(offer => offer.method != method)
+  claim @offers == old @offers + [Offer { method, fee, rate: Rate { ..@midmarket, units: rate } }]
+  claim (@destination, @day, @midmarket) == old (@destination, @day, @midmarket)
 
   @offers.push(Offer { method, fee, rate: Rate { currency: @midmarket.currency, units: rate } })
 }
@@ -54,10 +59,25 @@ pub fn Board.quote(self, method: Method, amount: Amount) -> Cost? {
 pub type Market { boards: Map<(Destination, Date), Board> }
   claim every place_and_day, board in @boards { place_and_day == (board.destination, board.day) }
 
-pub fn Market.new() -> Market { Market { boards: Map() } }
+pub fn Market.new() -> Market {
+  claim every destination: Destination {
+    every day: Date { result.board(destination, day) is none }
+  }
+
+  Market { boards: Map() }
+}
 
 pub fn Market.post(edit self, board: Board) {
   claim @board(board.destination, board.day) == board
+
+  // Posting never opens, closes or reprices a method on another day or for another destination.
+  claim every destination: Destination {
+    every day: Date {
+      if destination != board.destination or day != board.day {
+        @board(destination, day) == old @board(destination, day)
+      }
+    }
+  }
 
   @boards[(board.destination, board.day)] = board
 }
