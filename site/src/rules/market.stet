@@ -95,8 +95,29 @@ pub fn Market.closures(
   method: Method,
   days: [Date],
 ) -> List<(Date, Date)> {
+  proved require is_ascending(days)
+  claim every day in days {
+    is_in_run(day, result) == not @has_offer(destination, method, day)
+  }
+
+  claim every run in result { days.has(run.0) and days.has(run.1) and run.0 <= run.1 }
+  claim every i in 1..result.size { result[i - 1].1 < result[i].0 }
+
+  // One closure is never listed as two, since the method was on offer the day before each run.
+  claim every run in result { @has_offer_before(destination, method, run.0, days) }
+
   var runs = List<(Date, Date)>(), was_closed = false
-  for day in days {
+  for at, day in days {
+    invariant was_closed == (at > 0 and not @has_offer(destination, method, days[at - 1]))
+    invariant if was_closed { runs.size > 0 and runs[runs.size - 1].1 == days[at - 1] }
+    invariant every run in runs { at > 0 and run.1 <= days[at - 1] }
+    invariant every run in runs { days.has(run.0) and days.has(run.1) and run.0 <= run.1 }
+    invariant every i in 1..runs.size { runs[i - 1].1 < runs[i].0 }
+    invariant every run in runs { @has_offer_before(destination, method, run.0, days) }
+    invariant every i in 0..at {
+      is_in_run(days[i], runs) == not @has_offer(destination, method, days[i])
+    }
+
     is_closed = @board(destination, day)?.offer(method) is none
     if is_closed and not was_closed { runs.push((day, day)) }
     if is_closed { runs[runs.size - 1].1 = day }
@@ -104,4 +125,30 @@ pub fn Market.closures(
   }
 
   runs
+}
+
+spec fn Market.has_offer(self, destination: Destination, method: Method, day: Date) -> Bool {
+  @board(destination, day) is some(board) and board.offers.any(offer => offer.method == method)
+}
+
+spec fn is_in_run(day: Date, runs: [(Date, Date)]) -> Bool {
+  any run in runs { run.0 <= day <= run.1 }
+}
+
+spec fn Market.has_offer_before(
+  self,
+  destination: Destination,
+  method: Method,
+  day: Date,
+  days: [Date],
+) -> Bool {
+  every i in 1..days.size {
+    if days[i] == day { @has_offer(destination, method, days[i - 1]) }
+  }
+}
+
+spec fn is_ascending(days: [Date]) -> Bool {
+  every later in 0..days.size {
+    every earlier in 0..later { days[earlier] < days[later] }
+  }
 }
