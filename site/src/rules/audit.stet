@@ -76,6 +76,17 @@ spec fn is_fairly_compared(receipt: Receipt, board: market.Board) -> Bool {
     and every offer in board.offers { offer.cost(amount, board.midmarket).total >= least }
 }
 
+// A receipt never disagrees with the quote for the same method, amount, destination and day.
+pub proof fn receipt_matches_quote(transfer: Transfer, prices: Market) {
+  claim if audit(transfer, prices) is some(receipt)
+      and prices.board(transfer.destination, transfer.day) is some(board) {
+    board.quote(transfer.method, transfer.amount) is some(quote)
+      and quote.cost == receipt.cost
+      and quote.received == receipt.received()
+      and (quote.extra else 0) == receipt.lost
+  }
+}
+
 pub fn Receipt.received(self) -> Money { @rate.convert(@transfer.amount) }
 
 // What was received, in dollars at the midmarket rate of the day that it was sent.

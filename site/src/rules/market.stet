@@ -1,7 +1,7 @@
 // What the bank offered, for each destination on each day.
 import time { Date }
 import ./cost { Cost, Method, Offer }
-import ./money { Amount, Currency, Rate }
+import ./money { Amount, Currency, Money, Rate, Usd }
 
 pub table Destination | label: Str    | place: Str        | flag: Str | currency: Currency {
   mexico              | "Mexico"      | "Mexico"          | "🇲🇽"      | :mxn
@@ -48,12 +48,67 @@ pub fn Board.add(edit self, method: Method, fee: cost.Fee, rate: money.UnitsPerD
 }
 
 pub fn Board.offer(self, method: Method) -> Offer? {
+  claim (result is not none) == @offers.any(offer => offer.method == method)
+  claim if result is some(offer) { offer.method == method and @offers.has(offer) }
+
   @offers.first_where(offer => offer.method == method)
 }
 
+// All that the page says about sending one amount by one method.
+pub type Quote {
+  pub readonly rate: Rate,
+  pub readonly cost: Cost,
+  pub readonly paid: Usd,
+  pub readonly received: Money,
+  // How much more this costs than the cheapest method, or none if no method is cheaper.
+  pub readonly extra: Usd?,
+}
+
 // What it would have cost to send this amount, or none if the method wasn't available.
-pub fn Board.quote(self, method: Method, amount: Amount) -> Cost? {
-  (try @offer(method)).cost(amount, @midmarket)
+pub fn Board.quote(self, method: Method, amount: Amount) -> Quote? {
+  claim (result is not none) == @offers.any(offer => offer.method == method)
+  claim if result is some(quote) {
+    any offer in @offers {
+      offer.method == method
+        and quote.rate == offer.rate
+        and quote.cost == offer.cost(amount, @midmarket)
+        and quote.paid == Usd(amount) + offer.fee
+        and quote.received == offer.rate.convert(amount)
+    }
+  }
+
+  // Every cent that the sender would pay either arrives or is shown as a cost.
+  claim if result is some(quote) {
+    quote.paid == quote.received.to_usd(@midmarket) + quote.cost.total
+  }
+
+  // A method is called the cheapest just when nothing on this board costs less.
+  claim if result is some(quote) {
+    (quote.extra is none)
+      == every other in @offers { other.cost(amount, @midmarket).total >= quote.cost.total }
+  }
+
+  // An offer on this board would save just the extra cost, and none would save more.
+  claim if result is some(quote) and quote.extra is some(extra) {
+    (any other in @offers {
+      other.cost(amount, @midmarket).total + extra == quote.cost.total
+    })
+      and every other in @offers {
+        other.cost(amount, @midmarket).total + extra >= quote.cost.total
+      }
+  }
+
+  offer = try @offer(method)
+  price = offer.cost(amount, @midmarket)
+  best = try @offers.min_by(other => other.cost(amount, @midmarket).total)
+  extra = price.total - best.cost(amount, @midmarket).total
+  Quote {
+    rate: offer.rate,
+    cost: price,
+    paid: Usd(amount) + offer.fee,
+    received: offer.rate.convert(amount),
+    extra: if extra > 0 { some(extra) } else { none },
+  }
 }
 
 pub type Market { boards: Map<(Destination, Date), Board> }

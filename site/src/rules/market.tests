@@ -27,3 +27,22 @@ test wallet_closures {
   "ccococc" => [(1, 2), (4, 4), (6, 7)]
   "oc-co-"  => [(2, 4), (6, 6)]
 }
+
+test "a quote is compared only with the methods on its own board" {
+  quote = mexico(april_1).quote(:bank, 100) else panic("a deposit is on offer")
+  expect (quote.cost.total, quote.paid, quote.extra) == (9, 108, some(5))
+  expect quote.received.label() == "1,980.00 MXN"
+
+  no_wallet = mexico(march_31, has_wallet: false)
+  expect no_wallet.quote(:wallet, 100) is none
+  expect extra_cost(no_wallet, :bank, 100) == 4 and extra_cost(no_wallet, :cash, 100) is none
+}
+
+test "methods that tie are both the cheapest, and a cent more is not" {
+  expect extra_cost(mexico(april_1), each(Method.cash, Method.wallet), 200) is none
+  expect extra_cost(mexico(april_1), :wallet, 201) == 0.01
+}
+
+fn extra_cost(board: Board, method: Method, amount: Amount) -> Usd? {
+  (board.quote(method, amount) else panic("that method is on offer")).extra
+}

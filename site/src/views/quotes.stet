@@ -2,7 +2,7 @@
 import ../dashboard
 import ../rules/cost { Method }
 import ../rules/market { Board, Destination }
-import ../rules/money { Amount, Usd }
+import ../rules/money { Amount }
 import ../sample/tariffs { days }
 import ../words { usd }
 import ./gaps { Gaps }
@@ -41,21 +41,19 @@ view Quote(board: Board, method: Method, amount: Amount?) {
 }
 
 view Price(board: Board, method: Method, amount: Amount) {
-  offer = board.offer(method) else return
-  price = board.quote(method, amount) else return
-  least = Method.all.filter_map(other => board.quote(other, amount)?.total).min() else return
+  quote = board.quote(method, amount) else return
 
-  if price.total == least {
-    <span class="badge success">"Cheapest"</span>
+  if quote.extra is some(extra) {
+    <span class="badge">"{usd(extra)} more"</span>
   } else {
-    <span class="badge">"{usd(price.total - least)} more"</span>
+    <span class="badge success">"Cheapest"</span>
   }
   <dl>
-    <dt>"Fee"</dt><dd>{usd(price.fee)}</dd>
-    <dt>"Markup at {offer.rate.label()}"</dt><dd>{usd(price.markup)}</dd>
-    <dt class="sum">"Total cost"</dt><dd class="sum">{usd(price.total)}</dd>
-    <dt>"Sender pays"</dt><dd>{usd(Usd(amount) + price.fee)}</dd>
-    <dt>"Family gets"</dt><dd>{offer.rate.convert(amount).label()}</dd>
+    <dt>"Fee"</dt><dd>{usd(quote.cost.fee)}</dd>
+    <dt>"Markup at {quote.rate.label()}"</dt><dd>{usd(quote.cost.markup)}</dd>
+    <dt class="sum">"Total cost"</dt><dd class="sum">{usd(quote.cost.total)}</dd>
+    <dt>"Sender pays"</dt><dd>{usd(quote.paid)}</dd>
+    <dt>"Family gets"</dt><dd>{quote.received.label()}</dd>
   </dl>
 }
 

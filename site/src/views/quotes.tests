@@ -57,3 +57,16 @@ test "a crossing is marked where its lines meet, and methods that aren't chosen 
   tab.click("Cash pickup")
   expect tab.count(css("#gaps .faint")) == 2 and tab.count(css("#gaps .faint.by-cash")) == 0
 }
+
+test "no badge compares a quote with a method that's suspended" {
+  tab = open_tab("/")
+  tab.type("Dollars to send", "20")
+  tab.type("Day", "108")
+  expect tab.texts(css(".quote:has(.success) h4")) == ["Mobile wallet"]
+  tab.type("Day", "109")
+  expect tab.is_visible("Sending to Mexico on Apr 20")
+  expect tab.is_visible("Markup at 17.11 MXN") and tab.is_visible("Markup at 16.93 MXN")
+
+  // Against a midmarket of 17.27, a deposit costs $9.99 + $0.19, and cash costs $3.99 + $0.39.
+  expect tab.texts(css(".quote .badge")) == ["$5.80 more", "Cheapest"]
+}
