@@ -58,6 +58,23 @@ pub fn total_in(currency: Currency, sums: [Money]) -> Money {
 
 // One total for each currency that the sums are in.
 pub fn totals_by_currency(sums: [Money]) -> List<Money> {
+  claim every sum in sums {
+    any total in result { total.currency == sum.currency }
+  }
+
+  claim every total in result {
+    any sum in sums { sum.currency == total.currency }
+  }
+
+  claim every later in 0..result.size {
+    every earlier in 0..later { result[earlier].currency != result[later].currency }
+  }
+
+  // Each total has all of its own currency's money, and none of another's.
+  claim every total in result {
+    total.units == sums.filter(sum => sum.currency == total.currency).sum(sum => sum.units)
+  }
+
   present = Currency.all.filter(currency => sums.any(sum => sum.currency == currency))
   present.map(currency => total_in(currency, sums))
 }

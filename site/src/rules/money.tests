@@ -23,3 +23,9 @@ test "different currencies get separate totals" {
   expect totals_by_currency(sums).map(total => total.label()) == ["1,805.00 MXN", "1,270,000 VND"]
   expect totals_by_currency([]).is_empty()
 }
+
+test "every currency is totaled once, in whatever order its sums come" {
+  rates = Currency.all.map(currency => Rate { currency, units: 100 + Int(currency) })
+  sums = rates.reversed().map(rate => rate.convert(20)) + rates.map(rate => rate.convert(30))
+  expect totals_by_currency(sums) == rates.map(rate => rate.convert(50))
+}
