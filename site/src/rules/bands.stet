@@ -15,6 +15,8 @@ pub data Span { first: Band, last: Band } where first <= last
 pub const all_amounts = Span { first: 0, last: band_count - 1 }
 
 pub fn Span.between(one: Band, other: Band) -> Span {
+  claim (result.first, result.last) == (one, other) or (result.first, result.last) == (other, one)
+
   Span { first: min(one, other), last: max(one, other) }
 }
 
@@ -32,4 +34,10 @@ pub fn band_of(amount: Amount) -> Band {
 
   starts.find_last_where(start => start <= amount)
     else panic("the first band starts at the least amount")
+}
+
+// The brush selects just the transfers that the bars under it count, so the bands have no gap or
+// overlap.
+pub proof fn brush_matches_bars(span: Span, amount: Amount) {
+  claim span.has(amount) == (span.first <= band_of(amount) <= span.last)
 }

@@ -26,9 +26,24 @@ fn Selection.has(self, transfer: Transfer) -> Bool {
 }
 
 pub fn Selection.pick(self, receipts: [Receipt]) -> List<Receipt> {
+  claim result == receipts.filter(receipt => @asks_for(receipt.transfer))
+
+  // Nobody's transfer is hidden until something has been chosen.
+  claim if self == Selection {} { result == receipts }
+
   receipts.filter(receipt => @has(receipt.transfer))
 }
 
+// This is written apart from the helpers above, so that a slip in one of them can't change both.
+spec fn Selection.asks_for(self, transfer: Transfer) -> Bool {
+  (@destinations.size == 0 or any chosen in @destinations { chosen == transfer.destination })
+    and (@methods.size == 0 or any chosen in @methods { chosen == transfer.method })
+    and @amounts.low() <= transfer.amount <= @amounts.high()
+}
+
 pub fn toggle<T: Equal + Owned + Copy>(edit chosen: List<T>, item: T) {
+  claim chosen.has(item) == not old chosen.has(item)
+  claim chosen.filter(other => other != item) == old chosen.filter(other => other != item)
+
   if chosen.has(item) { chosen.retain(other => other != item) } else { chosen.push(item) }
 }
