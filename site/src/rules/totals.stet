@@ -29,13 +29,20 @@ fn Totals.plus(self, receipt: Receipt) -> Totals {
 }
 
 spec fn adds_up(sum: Totals, receipts: [Receipt]) -> Bool {
+  opaque
   sum.count == receipts.size
     and sum.sent.units == receipts.sum(it => 100 * it.transfer.amount)
     and sum.arrived == receipts.sum(it => it.arrived())
     and sum.cost.fee == receipts.sum(it => it.cost.fee)
     and sum.cost.markup == receipts.sum(it => it.cost.markup)
+    and sum.cost.total == receipts.sum(it => it.cost.total)
     and sum.lost == receipts.sum(it => it.lost)
     and sum.overpaid == receipts.count(it => it.lost > 0)
+}
+
+proof fn plus_adds_up(sum: Totals, earlier: [Receipt], receipt: Receipt) {
+  require adds_up(sum, earlier)
+  claim if sum.plus(receipt) returns next { adds_up(next, earlier + [receipt]) }
 }
 
 pub fn total(receipts: [Receipt]) -> Totals {
@@ -52,6 +59,12 @@ pub fn total_by<K: Key + Owned + Copy>(
   receipts: [Receipt],
   key: fn(Receipt) -> K,
 ) -> Map<K, Totals> {
+  // Every receipt has a group, and every figure of a group comes from just its own receipts.
+  claim every receipt in receipts { result.has(key(receipt)) }
+  claim every group, sum in result {
+    sum.count > 0 and adds_up(sum, receipts.filter(it => key(it) == group))
+  }
+
   // However the receipts are grouped, the groups add up to the whole.
   claim result.values().sum(sum => sum.count) == receipts.size
   claim result.values().sum(sum => sum.cost.total) == receipts.sum(it => it.cost.total)
@@ -59,12 +72,35 @@ pub fn total_by<K: Key + Owned + Copy>(
 
   var sums = Map<K, Totals>()
   for at, receipt in receipts {
+    invariant every done in receipts[..at] { sums.has(key(done)) }
+    invariant every other, sum in sums {
+      sum.count > 0 and adds_up(sum, receipts[..at].filter(it => key(it) == other))
+    }
+
     invariant sums.values().sum(sum => sum.count) == at
     invariant sums.values().sum(sum => sum.cost.total) == receipts[..at].sum(it => it.cost.total)
     invariant sums.values().sum(sum => sum.lost) == receipts[..at].sum(it => it.lost)
 
     group = key(receipt)
-    sums[group] = (sums.get(group) else zero).plus(receipt)
+    so_far = sums.get(group) else zero
+    next = so_far.plus(receipt)
+
+    // The receipt joins the end of its own group, which may be a new one.
+    prove adds_up(next, receipts[..at + 1].filter(it => key(it) == group)) by {
+      earlier = receipts[..at].filter(it => key(it) == group)
+      prove if not sums.has(group) { earlier.size == 0 }
+      prove receipts[..at + 1].filter(it => key(it) == group) == earlier + [receipt]
+      plus_adds_up(so_far, earlier, receipt)
+    }
+
+    // It joins no other.
+    prove every other, _ in sums {
+      other == group
+        or receipts[..at + 1].filter(it => key(it) == other)
+          == receipts[..at].filter(it => key(it) == other)
+    }
+
+    sums[group] = next
   }
 
   sums

@@ -18,6 +18,17 @@ test "each group has only its own receipts" {
     == ["bank 27.00", "wallet 0.50"]
 }
 
+test "each customer has their own fees, markup and dollars, however the receipts are mixed" {
+  receipts = [
+    sent(100, :bank, customer_id: 7),
+    sent(300, :wallet, customer_id: 2),
+    sent(400, :cash, customer_id: 7),
+  ]
+  sums = total_by(receipts, it => it.transfer.customer_id)
+  expect sums.map((id, sum) => "{id}: {sum.sent} {sum.cost.fee} {sum.cost.markup} {sum.lost}")
+    == ["7: 500.00 11.00 9.00 5.00", "2: 300.00 1.00 9.00 1.00"]
+}
+
 test "the typical cost spreads the average fee over the amount" {
   expect total(three_receipts()[..2]).typical_percent(200.0) == 5.0
 }

@@ -2,12 +2,11 @@ import ../charts/columns { Columns, stack_by_method }
 import ../charts/scales { Tick }
 import ../dashboard
 import ../rules/ledger { Habit }
-import ../rules/totals { total_by }
 import ../words { month_names, percent, usd }
 import ./parts { CostBar, CostKey, MethodKey, Panel }
 
 pub view Rhythms() {
-  live sums = total_by(dashboard.receipts, receipt => dashboard.books.sender(receipt).habit)
+  live sums = dashboard.books.total_by_habit(dashboard.receipts)
   live highest = @sums.values().map(sum => sum.cost_percent()).max() else 0.0
 
   <Panel
