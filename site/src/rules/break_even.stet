@@ -42,10 +42,35 @@ fn overtakes_at(offer: Offer, other: Offer, midmarket: Rate) -> Amount? {
 // Every crossing between two of the board's methods, from the smallest amount up.
 pub fn break_evens(board: Board) -> List<BreakEven> {
   claim every crossing in result { is_on(board, crossing) }
+  claim every offer in board.offers {
+    every other in board.offers { has_crossings(result, offer, other, board.midmarket) }
+  }
+
+  claim has_each_pair_once(result)
+  claim every i in 1..result.size { result[i - 1].amount <= result[i].amount }
 
   var found = List<BreakEven>()
-  for offer in board.offers {
-    for other in board.offers {
+  for i, offer in board.offers {
+    invariant every done in board.offers[..i] {
+      has_wins(found, done, board.offers, board.midmarket)
+    }
+
+    invariant has_each_pair_once(found) and has_no_winner_from(found, board, i)
+
+    for j, other in board.offers {
+      invariant every done in board.offers[..i] {
+        has_wins(found, done, board.offers, board.midmarket)
+      }
+
+      invariant has_wins(found, offer, board.offers[..j], board.midmarket)
+
+      // A board has each method once, so no pair that's still to come has been found yet.
+      invariant has_each_pair_once(found) and has_no_winner_from(found, board, i + 1)
+      invariant every crossing in found {
+        crossing.winner != offer.method
+          or every k in j..board.offers.size { crossing.loser != board.offers[k].method }
+      }
+
       amount = overtakes_at(offer, other, board.midmarket) else continue
       found.push(BreakEven { amount, winner: offer.method, loser: other.method })
     }
@@ -62,6 +87,37 @@ spec fn is_on(board: Board, crossing: BreakEven) -> Bool {
         and other.method == crossing.loser
         and overtakes_at(offer, other, board.midmarket) == some(crossing.amount)
     }
+  }
+}
+
+// Wherever one more dollar puts `offer` ahead of `other`, the list says so.
+spec fn has_crossings(found: [BreakEven], offer: Offer, other: Offer, midmarket: Rate) -> Bool {
+  every amount in min_amount + 1..=max_amount {
+    if beats(offer, other, amount, midmarket) and not beats(offer, other, amount - 1, midmarket) {
+      found.has(BreakEven { amount, winner: offer.method, loser: other.method })
+    }
+  }
+}
+
+spec fn has_each_pair_once(found: [BreakEven]) -> Bool {
+  every later in 0..found.size {
+    every earlier in 0..later {
+      found[earlier].winner != found[later].winner or found[earlier].loser != found[later].loser
+    }
+  }
+}
+
+spec fn has_wins(found: [BreakEven], offer: Offer, others: [Offer], midmarket: Rate) -> Bool {
+  every other in others {
+    if overtakes_at(offer, other, midmarket) is some(amount) {
+      found.has(BreakEven { amount, winner: offer.method, loser: other.method })
+    }
+  }
+}
+
+spec fn has_no_winner_from(found: [BreakEven], board: Board, from: Size) -> Bool {
+  every crossing in found {
+    every k in from..board.offers.size { crossing.winner != board.offers[k].method }
   }
 }
 

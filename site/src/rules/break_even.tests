@@ -28,6 +28,35 @@ test "offers at the same rate never cross" {
   expect break_evens(board).is_empty() and outline(board) == "bank 20-5000"
 }
 
+// Cash has no fee, and keeps back a cent of each dollar.
+fn crossings_with_cash(bank_fee: cost.Fee) -> List<Int> {
+  var board = Board(:mexico, april_1, 2000)
+  board.add(:bank, bank_fee, 2000)
+  board.add(:cash, 0, 1980)
+  break_evens(board).map(crossing => Int(crossing.amount))
+}
+
+// A crossing is listed only if there's an amount that can be sent on each side of it.
+test crossings_with_cash {
+  0.19  => []
+  0.20  => [21]
+  49.99 => [5000]
+  50.00 => []
+}
+
+test "three methods that tie at one amount have three crossings there" {
+  var board = Board(:mexico, april_1, 2000)
+  board.add(:bank, 3, 1980)
+  board.add(:cash, 2, 1960)
+  board.add(:wallet, 1, 1940)
+  expect break_evens(board) == [
+    BreakEven { amount: 101, winner: :bank, loser: :cash },
+    BreakEven { amount: 101, winner: :bank, loser: :wallet },
+    BreakEven { amount: 101, winner: :cash, loser: :wallet },
+  ]
+  expect outline(board) == "wallet 20-100, bank 101-5000"
+}
+
 test "the cheapest method changes only at a listed break-even" (
   fees: (u8, u8, u8),
   cuts: (u8, u8, u8),
@@ -38,6 +67,9 @@ test "the cheapest method changes only at a listed break-even" (
   board.add(:wallet, money.Usd.units(Int(fees.2) * 5), 2010 - Int(cuts.2))
 
   found = stretches(board, 20, 1000)
+
+  // The page keys a strip's segments by method.
+  expect Set.of(found.map(stretch => stretch.offer.method)).size == found.size
   for i in 1..found.size {
     (loser, winner) = (found[i - 1].offer.method, found[i].offer.method)
     expect break_evens(board).has(BreakEven { amount: found[i].from, winner, loser })
