@@ -1,37 +1,17 @@
 import markup
-import ../rules/audit { Receipt }
 import ../rules/cost { Method }
+import ../rules/stacks { Column, Measure }
 import ../words
 import ./plot { Plot }
 import ./scales { Linear, Tick }
 
-pub type Measure = transfers | dollars
-
-// There is a size for each method, in the order of Method's cases.
-pub data Column { key label: Text, sizes: List<Int> }
-
-pub fn stack_by_method(
-  receipts: [Receipt],
-  measure: Measure,
-  labels: [Text],
-  position: fn(Receipt) -> Int,
-) -> List<Column> {
-  var found = labels.map(label => Column { label, sizes: List.filled(Method.all.size, 0) })
-  for receipt in receipts {
-    size = if measure == :dollars { receipt.transfer.amount } else { 1 }
-    found[position(receipt)].sizes[Int(receipt.transfer.method)] += size
-  }
-
-  found
+fn write(size: Int, measure: Measure) -> Text {
+  if measure == :dollars { words.dollars(size) } else { "{size}" }
 }
 
-fn Measure.write(self, size: Int) -> Text {
-  if self == :dollars { words.dollars(size) } else { "{size}" }
-}
-
-fn Column.describe(self, measure: Measure) -> Text {
-  parts = Method.all.map(method => "{measure.write(@sizes[Int(method)])} by {method.noun}")
-  "{@label}: {parts.join(", ")}"
+fn describe(column: Column, measure: Measure) -> Text {
+  parts = Method.all.map(method => "{write(column.sizes[Int(method)], measure)} by {method.noun}")
+  "{column.label}: {parts.join(", ")}"
 }
 
 // Stacked columns of equal width. The children are drawn over them.
@@ -41,7 +21,7 @@ pub view Columns(stacks: [Column], measure: Measure, across: [Tick], children: v
   <Plot across={across} up={@scale.ticks(prefix: if measure == :dollars { "$" } else { "" })} ...>
     <div class="stacks">
       for column in stacks {
-        <div data-tip={markup.attribute_text(column.describe(measure))}>
+        <div data-tip={markup.attribute_text(describe(column, measure))}>
           for method in Method.all {
             <i
               class="by-{method.name}"

@@ -1,10 +1,11 @@
 // The histogram of amounts, and the brush that selects a range of them.
 import widgets/range_slider { Range, Slider }
-import ../charts/columns { Columns, stack_by_method }
+import ../charts/columns { Columns }
 import ../charts/scales { Tick }
 import ../dashboard
 import ../rules/bands { Band, Span, all_amounts, band_count, band_of }
 import ../rules/selection { Selection }
+import ../rules/stacks { stack_by_method }
 import ../words { dollars }
 import ./parts { MethodKey, Panel }
 

@@ -1,7 +1,8 @@
-import ../charts/columns { Columns, stack_by_method }
+import ../charts/columns { Columns }
 import ../charts/scales { Tick }
 import ../dashboard
 import ../rules/ledger { Habit }
+import ../rules/stacks { stack_by_method }
 import ../words { month_names, percent, usd }
 import ./parts { CostBar, CostKey, MethodKey, Panel }
 
