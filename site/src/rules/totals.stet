@@ -106,6 +106,17 @@ pub fn total_by<K: Key + Owned + Copy>(
   sums
 }
 
+// The groups that lost anything, from the largest loss down.
+pub fn rank_losses<K: Key + Owned + Copy>(sums: Map<K, Totals>) -> List<(K, Totals)> {
+  claim every group, sum in sums { sum.lost <= 0 or result.has((group, sum)) }
+  claim every row in result { row.1.lost > 0 and sums.get(row.0) == row.1 }
+  claim result.size == sums.values().count(sum => sum.lost > 0)
+  claim every i in 1..result.size { result[i - 1].1.lost >= result[i].1.lost }
+
+  groups = sums.map((group, sum) => (group, sum))
+  groups.filter(((_, sum)) => sum.lost > 0).sorted_by(((_, sum)) => -sum.lost)
+}
+
 // A part of the cost as a percentage of what was sent, so large transfers weigh more than small.
 pub fn Totals.percent(self, part: Usd) -> F64 {
   if @sent == 0 { 0.0 } else { 100.0 * F64(part) / F64(@sent) }

@@ -29,6 +29,12 @@ test "each customer has their own fees, markup and dollars, however the receipts
     == ["7: 500.00 11.00 9.00 5.00", "2: 300.00 1.00 9.00 1.00"]
 }
 
+test "losses are ranked from the largest down, without the groups that lost nothing" {
+  receipts = [sent(300, :wallet), sent(400, :cash), sent(100, :bank)]
+  ranked = rank_losses(total_by(receipts, it => it.transfer.method))
+  expect ranked.map(((method, sum)) => "{method.name} {sum.lost}") == ["bank 5.00", "wallet 1.00"]
+}
+
 test "the typical cost spreads the average fee over the amount" {
   expect total(three_receipts()[..2]).typical_percent(200.0) == 5.0
 }

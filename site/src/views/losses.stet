@@ -1,18 +1,12 @@
 // What customers lost by choosing a dearer method.
 import ../dashboard
 import ../rules/money { Usd }
-import ../rules/totals { Totals, total_by }
+import ../rules/totals { rank_losses, total_by }
 import ../words { transfers, usd }
 import ./parts { MethodName, Panel, share }
 
-// The groups that lost anything, from the largest loss down.
-fn ranked<K: Key + Owned + Copy>(sums: Map<K, Totals>) -> List<(K, Totals)> {
-  groups = sums.map((group, sum) => (group, sum))
-  groups.filter(((_, sum)) => sum.lost > 0).sorted_by(((_, sum)) => -sum.lost)
-}
-
 pub view LossesByChoice() {
-  live rows = ranked(total_by(dashboard.receipts, it => (it.transfer.method, it.cheaper)))
+  live rows = rank_losses(total_by(dashboard.receipts, it => (it.transfer.method, it.cheaper)))
 
   <Panel
     id="choice-losses"
@@ -36,7 +30,7 @@ pub view LossesByChoice() {
 }
 
 pub view LossesByDestination() {
-  live rows = ranked(total_by(dashboard.receipts, it => it.transfer.destination))
+  live rows = rank_losses(total_by(dashboard.receipts, it => it.transfer.destination))
 
   <Panel id="destination-losses" title="Where it was lost" hint="The same losses, by destination.">
     <ul class="ranking">
