@@ -1,4 +1,6 @@
 import test_tabs { BrowserTab, css, open_tab }
+import ../model { Priced }
+import ../sample/records { invent_ledger }
 
 with test_tabs
 
@@ -19,4 +21,32 @@ test "a new selection goes back to the top of the ranking" {
   tab.click("Next page")
   tab.click("Guatemala")
   expect top_row(tab)[0] == "Carlos Morales"
+}
+
+fn model_row(name: Str, sent: [Priced]) -> Text {
+  sends_to = Set.of(sent.map(it => it.transfer.destination)).map(it => it.label).join(", ")
+  [_, _, total, lost] = model.summary_figures(sent) else panic("there are four figures")
+  share = model.cost_percent(sent).to_fixed(1)
+  "{name} {sends_to} {sent.size} ${model.dollars_sent(sent).with_commas()} {total} {share}% {lost}"
+}
+
+test "every row of the ranking, and its place, agrees with the plain model" {
+  set_time_limit(120s)
+  books = invent_ledger()
+  priced = model.price_all(books)
+  var ranking = List.filled_by(books.customers.size, id => {
+    sent = priced.filter(it => it.transfer.customer_id == id)
+    (model.cost_percent(sent), model_row(books.customers[id].name, sent))
+  })
+
+  ranking.sort_by(((share, _)) => -share)
+  tab = open_tab("/")
+  tab.type("Rows per page", "100")
+  var shown = List<Text>()
+  for page in 1..=3 {
+    tab.click("Page {page}")
+    shown += tab.texts(css("#customers tbody tr"))
+  }
+
+  expect shown == ranking.map(((_, row)) => row)
 }

@@ -1,4 +1,6 @@
 import test_tabs { css, open_tab, wait }
+import ../model
+import ../sample/records { invent_ledger }
 
 with test_tabs
 
@@ -25,4 +27,26 @@ test "someone who sends to two countries has a total in each currency" {
   wait(1s)
   tab.click("Jorge Morales")
   expect tab.texts(css(".received b")) == ["23,669.90 MXN and 25,047.10 GTQ"]
+}
+
+test "a statement has just that customer's selected transfers, as the plain model prices them" {
+  books = invent_ledger()
+  sent = model.price_all(books).filter(
+    it => books.customers[it.transfer.customer_id].name == "Jorge Morales"
+      and it.transfer.destination == :guatemala
+  )
+
+  tab = open_tab("/")
+  tab.click("Guatemala")
+  tab.type("Find a customer", "Jorge Morales")
+  wait(1s)
+  tab.click("Jorge Morales")
+  tab.type(css("#statement select"), "100")
+  expect tab.texts(css("#statement .figure")) == model.summary_figures(sent)
+  expect tab.texts(css(".received b")) == ["25,047.10 GTQ"]
+  expect tab.texts(css("#statement tbody td:nth-child(n+6)")) == sent.flat_map(it => {
+    var cells = model.summary_figures([it])
+    cells.insert(3, it.cheaper?.label else "None")
+    cells
+  })
 }
