@@ -1,10 +1,20 @@
 // No claim says that a view passes the right receipts to a rule, or prints the right answer. So
 // this makes random selections, and reads the panels back against the plain model.
+import random { Rng }
 import test_tabs { BrowserTab, css, open_tab }
 import ./model { Priced, write_cents }
+import ./rules/bands { band_count }
 
 type Choice = destination(Destination) | method(Method) | amounts(Span) | show_all
-type Choices = List<Choice> where 1 <= it.size <= 5
+
+fn draw_choice(edit rng: Rng) -> Choice {
+  match rng.below(10) {
+    0..=3 => :destination(Destination.all[rng.below(Destination.all.size)])
+    4..=6 => :method(Method.all[rng.below(Method.all.size)])
+    7..=8 => :amounts(Span.between(rng.below(band_count), rng.below(band_count)))
+    else => :show_all
+  }
+}
 
 fn choose(tab: BrowserTab, choice: Choice) {
   match choice {
@@ -75,14 +85,21 @@ fn check_panels(tab: BrowserTab, sent: [Priced]) {
   }
 }
 
-test "after any choices, the totals, losses and months agree with the plain model" (
-  choices: Choices,
-) with test_tabs {
+// This is one long session, since opening the page takes longer than many choices do.
+test "after each choice, the totals, losses and months agree with the plain model" with test_tabs {
   set_time_limit(5m)
   priced = model.price_all(records.invent_ledger())
   tab = open_tab("/")
-  for at, choice in choices {
+  var rng = random.new(1), choices = List<Choice>(), sizes = List<Int>()
+  for _ in 0..120 {
+    choice = draw_choice(edit rng)
     choose(tab, choice)
-    check_panels(tab, selected_by(choices[..at + 1], priced))
+    choices.push(choice)
+    sent = selected_by(choices, priced)
+    check_panels(tab, sent)
+    sizes.push(sent.size)
   }
+
+  expect sizes.has(0) and sizes.has(priced.size)
+  expect Destination.all.all(place => choices.has(:destination(place)))
 }
