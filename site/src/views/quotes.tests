@@ -1,4 +1,6 @@
-import test_tabs { css, open_tab }
+import test_tabs { BrowserTab, css, open_tab }
+import ../model
+import ../sample/records { invent_ledger }
 
 with test_tabs
 
@@ -69,4 +71,63 @@ test "no badge compares a quote with a method that's suspended" {
 
   // Against a midmarket of 17.27, a deposit costs $9.99 + $0.19, and cash costs $3.99 + $0.39.
   expect tab.texts(css(".quote .badge")) == ["$5.80 more", "Cheapest"]
+}
+
+fn check_quotes(tab: BrowserTab, board: Board, amount: Int) {
+  expect tab.count(css(".quote .badge")) == board.offers.size
+  costs = board.offers.map(offer => model.cost_cents(board, offer, amount))
+  least = costs.min() else panic("some method is always open")
+  for i, offer in board.offers {
+    card = ".quote.by-{offer.method.name}"
+    badge = if costs[i] == least {
+      "Cheapest"
+    } else {
+      "{model.write_cents(costs[i] - least)} more"
+    }
+
+    expect tab.texts(css("{card} .badge")) == [badge]
+
+    fee = offer.fee.units
+    cents = [fee, model.markup_cents(board, offer, amount), costs[i], 100 * amount + fee]
+    expect tab.texts(css("{card} dd"))[..4] == cents.map(it => model.write_cents(it))
+  }
+}
+
+test "each destination is quoted from its own prices for the chosen day" {
+  set_time_limit(120s)
+  prices = invent_ledger().prices
+  tab = open_tab("/")
+  tab.type("Dollars to send", "75")
+
+  // Each closure in the sample covers one of these days.
+  for day in [70, 120, 240] {
+    tab.type("Day", "{day}")
+    for destination in Destination.all {
+      tab.click(css("#strip-{destination.name}"))
+      check_quotes(tab, prices.board(destination, days[day]) else panic("there are no prices"), 75)
+    }
+  }
+}
+
+test "each destination lists its own closures" {
+  tab = open_tab("/")
+  var closed = List<Text>()
+  for destination in Destination.all {
+    tab.click(css("#strip-{destination.name}"))
+    for i, note in tab.texts(css(".quote small")) {
+      if note != "Offered all year" {
+        closed.push("{destination.label} {Method.all[i].name}: {note}")
+      }
+    }
+  }
+
+  expect closed == [
+    "Mexico wallet: Unavailable Apr 20 to May 17",
+    "Guatemala wallet: Unavailable Jan 1 to May 31",
+    "El Salvador wallet: Unavailable Jan 1 to Dec 31",
+    "Philippines wallet: Unavailable Mar 9 to Mar 22",
+    "India wallet: Unavailable Jan 1 to Dec 31",
+    "Vietnam wallet: Unavailable Jan 1 to Sep 30",
+    "Nigeria cash: Unavailable Aug 1 to Oct 15",
+  ]
 }
