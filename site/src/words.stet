@@ -28,3 +28,9 @@ pub fn date(day: Date) -> Text { "{month_names[day.month - 1]} {day.day}" }
 expect usd(1234.05) == "$1,234.05"
 expect usd(-0.50) == "−$0.50"
 expect transfers(1) == "1 transfer" and transfers(1200) == "1,200 transfers"
+
+// Otherwise a fee and a markup that add up might not seem to.
+test "a sum of dollars is written without losing a cent or its sign" (cents: i32) {
+  written = usd(Usd.units(cents))
+  expect Usd.read(written.replace("$", "").replace(",", "").replace("−", "-")) == Usd.units(cents)
+}

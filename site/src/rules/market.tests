@@ -46,3 +46,11 @@ test "methods that tie are both the cheapest, and a cent more is not" {
 fn extra_cost(board: Board, method: Method, amount: Amount) -> Usd? {
   (board.quote(method, amount) else panic("that method is on offer")).extra
 }
+
+// The proofs take this table on trust, and a slip in it could put two countries' money in one sum.
+test "each destination pays out in its own currency" {
+  expect Destination.all.map(it => "{it.name} {Board(it, april_1, 1234).midmarket.label()}") == [
+    "mexico 12.34 MXN", "guatemala 12.34 GTQ", "el_salvador 12.34 USD", "philippines 12.34 PHP",
+    "india 12.34 INR", "vietnam 1,234 VND", "nigeria 12.34 NGN", "kenya 12.34 KES",
+  ]
+}
