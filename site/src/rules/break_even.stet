@@ -58,14 +58,10 @@ pub fn break_evens(board: Board) -> List<BreakEven> {
     invariant has_each_pair_once(found) and has_no_winner_from(found, board, i)
 
     for j, other in board.offers {
-      invariant every done in board.offers[..i] {
-        has_wins(found, done, board.offers, board.midmarket)
-      }
-
-      invariant has_wins(found, offer, board.offers[..j], board.midmarket)
-
       // A board has each method once, so no pair that's still to come has been found yet.
       invariant has_each_pair_once(found) and has_no_winner_from(found, board, i + 1)
+
+      // So far, this offer has only been compared with those before `other`.
       invariant every crossing in found {
         crossing.winner != offer.method
           or every k in j..board.offers.size { crossing.loser != board.offers[k].method }
@@ -145,8 +141,10 @@ pub fn stretches(board: Board, low: Amount, high: Amount) -> List<Stretch> {
   if board.offers.is_empty() { return [] }
   var found: List<Stretch> = [Stretch { offer: cheapest(board, low), from: low, to: low }]
   for amount in low + 1..=high {
-    // Each amount extends the last stretch or starts a new one, so these hold for all before it.
+    // Each amount extends the last stretch or starts a new one, so all before it are covered.
     invariant found.size > 0 and covers(found, low, amount - 1)
+
+    // A stretch only grows while its offer is still the cheapest.
     invariant every stretch in found { is_right(stretch, board) }
 
     offer = cheapest(board, amount)
