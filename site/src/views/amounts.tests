@@ -89,3 +89,10 @@ test "the histogram follows the destinations, and veils just the bands outside t
   expect tab.attribute(css(".veil.before"), "style") == "width: 50%;"
   expect tab.attribute(css(".veil.after"), "style") == "left: 75%;"
 }
+
+test "the histogram follows the methods" {
+  tab = open_tab("/")
+  tab.click("Cash pickup")
+  expect tab.attribute(css("#brush .stacks > :nth-child(8)"), "data-tip")
+    == "$100 to $124: 0 by bank deposit, 164 by cash pickup, 0 by mobile wallet"
+}

@@ -35,3 +35,13 @@ test "filtering out the open destination opens another" {
   expect tab.texts(css(".segment")) == ["$100 bank deposit"]
   expect tab.is_visible("No method overtakes another here, whatever the amount.")
 }
+
+test "a strip and the marked crossings stop at both ends of the brush" {
+  tab = open_tab("/")
+  tab.type("From $20", "9")
+  tab.type("Up to $5,000", "13")
+  expect tab.texts(css("#strip-mexico .segment")) == ["$150 cash pickup"]
+  expect tab.attribute(css("#strip-mexico .segment"), "data-tip")
+    == "Cash pickup is cheapest from $150 to $499"
+  expect tab.texts(css(".crossing")) == ["$298"]
+}

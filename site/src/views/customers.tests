@@ -50,3 +50,20 @@ test "every row of the ranking, and its place, agrees with the plain model" {
 
   expect shown == ranking.map(((_, row)) => row)
 }
+
+test "a row's bar splits that customer's cost into fee and markup" {
+  tab = open_tab("/")
+
+  // Bola Okafor's $450.67 fills the bar, and $299.53 of it was fees.
+  expect tab.attribute(css("#customers tr:first-child .fee"), "style") == "width: 66.5%;"
+  expect tab.attribute(css("#customers tr:first-child .markup"), "style") == "width: 33.5%;"
+}
+
+test "a row names only the destinations that are selected" {
+  tab = open_tab("/")
+  tab.type("Find a customer", "Jorge Morales")
+  test_tabs.wait(1s)
+  expect top_row(tab)[1] == "Guatemala, Mexico"
+  tab.click("Mexico")
+  expect top_row(tab)[1] == "Mexico"
+}

@@ -1,4 +1,6 @@
 import test_tabs { css, open_tab }
+import ../model
+import ../sample/records { invent_ledger }
 
 with test_tabs
 
@@ -33,4 +35,23 @@ test "a method that isn't chosen keeps its figure" {
   tab = open_tab("/")
   tab.click("Cash pickup")
   expect tab.texts(css("#methods b")) == ["3.3%", "3.8%", "3.8%"]
+}
+
+test "each list follows the brush and the other list" {
+  tab = open_tab("/")
+  for choice in ["Kenya", "Cash pickup"] { tab.click(choice) }
+  tab.type("From $20", "12")
+  sent = model.price_all(invent_ledger()).filter(it => it.transfer.amount >= 300)
+
+  for place in Destination.all {
+    own = sent.filter(it => it.transfer.destination == place and it.transfer.method == :cash)
+    expect tab.attribute(place.label, "aria-description")
+      == "{model.cost_percent(own).to_fixed(1)}%"
+  }
+
+  for method in Method.all {
+    own = sent.filter(it => it.transfer.destination == :kenya and it.transfer.method == method)
+    expect tab.attribute(method.label, "aria-description")
+      == "{model.cost_percent(own).to_fixed(1)}%"
+  }
 }
