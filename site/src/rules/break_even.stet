@@ -171,6 +171,14 @@ spec fn covers(found: [Stretch], low: Int, high: Int) -> Bool {
     and every i in 1..found.size { found[i].from == found[i - 1].to + 1 }
 }
 
+// The code and its claims both use exact_cost, so this ties it to the cost that a receipt shows.
+pub proof fn exact_cost_rounds_to_total(offer: Offer, amount: Amount, midmarket: Rate) {
+  require offer.rate.currency == midmarket.currency
+
+  spec rounded = offer.cost(amount, midmarket).total.units * midmarket.units
+  claim -midmarket.units <= 2 * (rounded - exact_cost(offer, amount, midmarket)) < midmarket.units
+}
+
 // Someone who follows this file's advice never pays a cent more for it, once costs are rounded.
 pub proof fn advice_holds_to_the_cent(offer: Offer, other: Offer, amount: Amount, midmarket: Rate) {
   require offer.rate.currency == midmarket.currency and other.rate.currency == midmarket.currency
