@@ -18,19 +18,35 @@ These need Node 22.15 or later, and some tests need Chromium.
 
 **Fee and markup add up to the total cost, to the cent.** That's proved for every transfer, quote and sum. It's also proved that a transfer's markup is within half a cent of the exact figure, and is zero at the midmarket rate, and that in any total, every cent handed over either arrived or is counted as a cost.
 
-**Different currencies are never added without conversion.** The number in a sum of foreign money is private to rules/money.stet, and the type has no `+`. It's proved that such a sum is converted only at a rate for its own currency, and that a total in one currency leaves the others out.
+**Different currencies are never added without conversion.** The number in a sum of foreign money is private to rules/money.stet, and the type has no `+`. It's proved that such a sum is converted only at a rate for its own currency. It's also proved that the totals on a customer's receipts have each currency that arrived just once, with all of its own money and none of another's.
 
-**A method is a cheaper alternative only if it was available for that destination on that day.** It's proved that a transfer is priced from its own destination's offers for its own day, that the alternative is one of those and would have saved exactly the loss, and that none of them would have saved more. A transfer is refused only if its own method wasn't on offer.
+**A method is a cheaper alternative only if it was available for that destination on that day.** These are proved:
+
+- A transfer is priced from its own destination's offers for its own day. The alternative is one of those and would have saved exactly the loss, and none of them would have saved more. A transfer is refused only if its own method wasn't on offer.
+- A method has a quote just when it's on offer. It's "Cheapest" just when none of that day's offers costs less. Otherwise one of them would save exactly the sum that's shown as "more", and none would save more than that. A quote and a receipt for the same transfer agree on the cost and the saving.
+- Posting one destination's prices for a day leaves every other day and destination alone.
+- The periods listed as "Unavailable" cover just the days of the year when the method had no offer. They're in order, and none is split in two.
 
 These are proved too:
 
-- Each break-even is between two methods on offer, and the winner is cheaper at that amount and every larger one, and at no smaller one, before rounding. A method that's no dearer before rounding is no dearer after it.
+- The break-evens list every crossing from $21 to $5,000, once each, from the smallest up. Each is between two methods on offer, and the winner is cheaper at that amount and every larger one, and at no smaller one, before rounding. A method that's no dearer before rounding is no dearer after it.
 - The stretches behind each "cheapest method" strip cover the chosen amounts, and no method on offer beats the one named.
-- The overall totals are the sums of the receipts that they're given. Where the page totals receipts by group, the groups' counts, costs and losses add up to the whole.
+- A selection picks just the receipts that match its destinations, methods and amounts, and all of them if nothing is chosen. Toggling one choice leaves the others alone, and the brush selects just the amounts that the bars under it count.
+- The overall totals are the sums of the receipts that they're given. Where the page totals by customer, destination, method or habit, every receipt has a group, and a group's count, dollars sent and arrived, fees, markup and losses come from just its own receipts. The groups' counts, costs and losses add up to the whole.
+- Each part of a column in the histogram or the chart of months counts just its own transfers, or their dollars.
+- A ranking of losses has every group that lost anything, once, from the largest loss down.
+
+## Where the proofs stop
+
+- They're about the functions in rules/, and not about what a view passes to one or prints from its answer. So handing a quote the chosen day's prices is only tested, and so is grouping a panel by the right thing, such as the sender's habit.
+- They're about calls that return. Overflow in a sum, a customer or a column that doesn't exist, a method that's added twice to a day's prices, and a day with no prices are checked at run time, and would panic.
+- The claims about groups and columns are proved for each grouping that the page uses, so a new one gets its own proof. Its key can't read the page's state, which is why `Ledger.total_by_habit` is in rules/.
 
 ## What's only tested
 
-The rest is only tested: which transfers a selection picks, that each falls in the right group, that the list of break-evens has every pair, the percentages and average curves, the quotes' "Cheapest" badge, the invented records, and all that's drawn. The page tests read back figures, tables, bars and paths, and compare them with answers worked out apart from this program. It has been tried only in Chromium.
+The rest is only tested: the percentages and average curves, the order of customers and destinations (which is by a percentage), which receipts are a customer's, each destination's currency, how money is written, the invented records, and all that's drawn. It has been tried only in Chromium.
+
+The page tests read back figures, tables, bars and paths. Some compare them with answers worked out apart from this program, which would have to be worked out again for another sample. Others use model.tests, a plain version in whole cents that shares no pricing, picking or grouping with the page. Those cover all 250 rows of the ranking, one customer's receipts, every destination's quotes, the filters, and the totals, losses and months after each of 120 random choices.
 
 ## Where the brief was silent
 

@@ -1,5 +1,5 @@
-// The figures in the page tests were worked out apart from this program, with exact fractions,
-// from the sample's amounts, fees and rates.
+// The figures that are written out in the page tests were worked out apart from this program, with
+// exact fractions, from the sample's amounts, fees and rates. The rest come from model.tests.
 import test_tabs { css, open_tab }
 
 test "the page opens on the whole year's totals" with test_tabs {
