@@ -67,3 +67,13 @@ test "a row names only the destinations that are selected" {
   tab.click("Mexico")
   expect top_row(tab)[1] == "Mexico"
 }
+
+test "a search outlasts a selection that matches nothing" {
+  tab = open_tab("/")
+  tab.type("Find a customer", "Rao")
+  test_tabs.wait(1s)
+  for choice in ["India", "Mobile wallet"] { tab.click(choice) }
+  expect tab.count(css("#customers")) == 0
+  tab.click("Mobile wallet")
+  expect tab.value("Find a customer") == "Rao" and tab.count(css("#customers tbody tr")) == 4
+}
