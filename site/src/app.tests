@@ -1,6 +1,7 @@
 // The figures that are written out in the page tests were worked out apart from this program, with
 // exact fractions, from the sample's amounts, fees and rates. The rest come from model.tests.
 import test_tabs { css, open_tab }
+import ./rules/market { Destination }
 
 test "the page opens on the whole year's totals" with test_tabs {
   tab = open_tab("/")
@@ -29,4 +30,31 @@ test "a link to a panel keeps the selection" with test_tabs {
 test "random use never breaks the page" with test_tabs {
   set_time_limit(5m)
   open_tab("/").run_random_steps(80)
+}
+
+// A selection can take panels off the page, and a var inside a view goes when the view does.
+test "whatever is selected in between, Show all brings the page back as it was set up"
+    with test_tabs {
+  set_time_limit(120s)
+  tab = open_tab("/")
+  tab.click("Count the hidden markup")
+  tab.type("Find a customer", "or")
+  test_tabs.wait(1s)
+  tab.click(css("#customers th button", text: "Lost"))
+  tab.type("Rows per page", "25")
+  tab.type("Day", "100")
+  tab.click(css("#strip-vietnam"))
+  tab.type("Dollars to send", "750")
+  before = tab.screen()
+
+  var counts = List<Int>()
+  for destination in Destination.all {
+    tab.type("Up to $5,000", "4")
+    tab.click(destination.label)
+    counts.push(tab.count(css("#customers")))
+    tab.click("Show all")
+    expect tab.screen() == before
+  }
+
+  expect counts.has(0) and counts.has(1)
 }
