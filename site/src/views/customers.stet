@@ -33,6 +33,9 @@ const columns: List<data_table.Column> = [
 
 var opened: Int? = none
 
+// This is outside the view, which leaves the page while no transfer is selected.
+var query = Query { page_size: 10 }
+
 live sums = total_by(dashboard.receipts, receipt => receipt.transfer.customer_id)
 live highest = @sums.values().map(sum => sum.cost_percent()).max() else 0.0
 live places = places_by_customer(dashboard.receipts)
@@ -60,7 +63,6 @@ fn places_by_customer(receipts: [Receipt]) -> Map<Int, List<Text>> {
 }
 
 pub view Customers() {
-  var query = Query { page_size: 10 }
   live table = data_table.table(
     @rows,
     row => "{row.id}",
