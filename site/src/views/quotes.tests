@@ -131,3 +131,14 @@ test "each destination lists its own closures" {
     "Nigeria cash: Unavailable Aug 1 to Oct 15",
   ]
 }
+
+test "selecting the typed amount doesn't replace it, though the mouse is let go over the chart" {
+  set_time_limit(120s)
+  tab = open_tab("/")
+  tab.type("Dollars to send", "1234")
+  tab.point_at("Dollars to send", 80.0, 10.0)
+  tab.pointer_down()
+  tab.point_at(css("#gaps"), 60.0, 180.0)
+  tab.pointer_up()
+  expect tab.value("Dollars to send") == "1234"
+}
