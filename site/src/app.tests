@@ -58,3 +58,24 @@ test "whatever is selected in between, Show all brings the page back as it was s
 
   expect counts.has(0) and counts.has(1)
 }
+
+test "no chart takes a right click, or a press that began elsewhere, for a click" with test_tabs {
+  set_time_limit(120s)
+  tab = open_tab("/")
+  panels = ["#amounts", "#curves", "#seasons", "#cheapest"]
+  expect tab.count(css(".plot")) == panels.size
+
+  for panel in panels {
+    chart = css("{panel} .area")
+    tab.hover(chart)
+    before = tab.texts(css("main"))
+    tab.right_click(chart)
+    expect tab.texts(css("main")) == before
+
+    tab.hover(css("{panel} h2"))
+    tab.pointer_down()
+    tab.hover(chart)
+    tab.pointer_up()
+    expect tab.texts(css("main")) == before
+  }
+}
