@@ -32,7 +32,7 @@ fn fit(board: Board, across: Logarithmic, crossings: [BreakEven]) -> Axes {
   Axes { across, up: Linear.up_to(highest) }
 }
 
-// Pointing at an amount is a shortcut. The keyboard uses the field that `amount` is tied to.
+// Clicking an amount is a shortcut. The keyboard uses the field that `amount` is tied to.
 pub view Gaps(board: Board, edit amount: Amount?) {
   live crossings = break_evens(board).filter(it => dashboard.chosen.amounts.has(it.amount))
   live axes = fit(board, dashboard.amount_scale, @crossings)
@@ -42,7 +42,7 @@ pub view Gaps(board: Board, edit amount: Amount?) {
     up={@axes.up.ticks(prefix: "$")}
     id="gaps"
     aria-label="Each method’s extra cost over the cheapest"
-    on.pointerup={@amount = Amount.of(@axes.across.nearest(100.0 * event.x / event.width))}
+    on.click={@amount = Amount.of(@axes.across.nearest(100.0 * event.x / event.width))}
   >
     <Drawing>
       for offer in board.offers key offer.method {
