@@ -39,3 +39,10 @@ test "the readout follows the pointer" {
   tab.point_at(area, tab.bounding_box(area).width / 2.0, 30.0)
   expect tab.texts(css(".readout b")) == ["At $316", "3.9%", "4.0%", "3.8%"]
 }
+
+test "the readout can be moved with the keyboard" {
+  tab = open_tab("/")
+  tab.type("Compare at", "316")
+  tab.press("enter")
+  expect tab.texts(css(".readout b")) == ["At $316", "3.9%", "4.0%", "3.8%"]
+}

@@ -19,3 +19,14 @@ test "each month's column adds up the selected transfers" {
   expect tab.texts(css("#seasons .up span")).last() == "$20k"
   expect tab.attribute(css("{september} .by-bank"), "style") == "height: 26.63%;"
 }
+
+test "a month's dollars can be read with the keyboard" {
+  tab = open_tab("/")
+  tab.click("Nigeria")
+  tab.focus("Find a customer")
+  tab.press("shift+tab")
+  for _ in 0..8 { tab.press("right") }
+  test_tabs.wait(1s)
+  expect tab.texts(css("[role=tooltip]"))
+    == ["Sep: $5,325 by bank deposit, $0 by cash pickup, $5,805 by mobile wallet"]
+}
