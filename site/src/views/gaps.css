@@ -1,3 +1,4 @@
+.overlay { position: absolute; inset: 0; }
 .faint { opacity: 0.3; }
 .crossing {
   position: absolute;

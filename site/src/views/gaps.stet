@@ -42,7 +42,6 @@ pub view Gaps(board: Board, edit amount: Amount?) {
     up={@axes.up.ticks(prefix: "$")}
     id="gaps"
     aria-label="Each method’s extra cost over the cheapest"
-    on.click={@amount = Amount.of(@axes.across.nearest(100.0 * event.x / event.width))}
   >
     <Drawing>
       for offer in board.offers key offer.method {
@@ -65,5 +64,10 @@ pub view Gaps(board: Board, edit amount: Amount?) {
         <b>{words.dollars(crossing.amount)}</b>
       </div>
     }
+    <div
+      class="overlay"
+      role="presentation"
+      on.click={@amount = Amount.of(@axes.across.nearest(100.0 * event.x / event.width))}
+    ></div>
   </Plot>
 }
