@@ -79,3 +79,24 @@ test "no chart takes a right click, or a press that began elsewhere, for a click
     expect tab.texts(css("main")) == before
   }
 }
+
+// A strip's segments are left out. Enter on a strip lists the same amounts as break-evens.
+test "Tab and the arrow keys bring up every tooltip that a mouse can" with test_tabs {
+  set_time_limit(120s)
+  tab = open_tab("/")
+  var tips = Set<Text>()
+  while not tab.is_focused("Dollars to send") {
+    tab.press("tab")
+
+    // Tab may have scrolled the page, which hides a tooltip, so the first one is read last.
+    if tab.count(css("[data-tip]:focus")) == 1 { tab.press("right") }
+    while tab.attribute(css(":focus"), "data-tip") is some(tip) and not tips.has(tip) {
+      test_tabs.wait(500ms)
+      expect tab.texts(css("[role=tooltip]")) == [tip]
+      tips.add(tip)
+      tab.press("right")
+    }
+  }
+
+  expect tips.size == tab.count(css("[data-tip]:not(.segment)")) and tips.size > 0
+}

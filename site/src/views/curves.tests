@@ -46,3 +46,24 @@ test "the readout can be moved with the keyboard" {
   tab.press("enter")
   expect tab.texts(css(".readout b")) == ["At $316", "3.9%", "4.0%", "3.8%"]
 }
+
+test "wherever the pointer takes the readout, typing that amount does too" {
+  set_time_limit(120s)
+  tab = open_tab("/")
+  area = css("#curves .area")
+  width = tab.bounding_box(area).width
+  for last_band in ["23", "5"] {
+    tab.type("Up to $5,000", last_band)
+    var readouts = List<List<Text>>()
+    for tenths in 0..=10 {
+      tab.point_at(area, (width - 1.0) * F64(tenths) / 10.0 + 0.5, 30.0)
+      readouts.push(tab.texts(css(".readout b")))
+    }
+
+    for readout in readouts {
+      tab.type("Compare at", readout[0].replace("At $", ""))
+      tab.press("enter")
+      expect tab.texts(css(".readout b")) == readout
+    }
+  }
+}
