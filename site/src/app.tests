@@ -37,6 +37,7 @@ test "whatever is selected in between, Show all brings the page back as it was s
     with test_tabs {
   set_time_limit(120s)
   tab = open_tab("/")
+  tab.type("Compare at", "900")
   tab.click("Count the hidden markup")
   tab.type("Find a customer", "or")
   test_tabs.wait(1s)

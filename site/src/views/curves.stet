@@ -56,7 +56,11 @@ pub view Curves() {
   >
     <div class="toolbar">
       <Readout/>
-      <label class="end">
+      <label class="probe end">
+        "Compare at"
+        <input inputmode="numeric" value={@probe} on.change={@pointed_at = value}/>
+      </label>
+      <label>
         <input type="checkbox" role="switch" checked={edit @counts_markup}/>
         "Count the hidden markup"
       </label>
