@@ -67,3 +67,13 @@ test "wherever the pointer takes the readout, typing that amount does too" {
     }
   }
 }
+
+test "the readout rounds a half up" {
+  tab = open_tab("/")
+  tab.click("El Salvador")
+  tab.type("Compare at", "1000")
+  tab.press("enter")
+
+  // Cash costs $8.50 there, which is 0.85%.
+  expect tab.texts(css(".readout b")) == ["At $1,000", "0.6%", "0.9%"]
+}

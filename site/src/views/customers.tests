@@ -77,3 +77,20 @@ test "a search outlasts a selection that matches nothing" {
   tab.click("Mobile wallet")
   expect tab.value("Find a customer") == "Rao" and tab.count(css("#customers tbody tr")) == 4
 }
+
+test "two customers who paid the same share are shown the same percentage" {
+  customers = invent_ledger().customers
+  tab = open_tab("/")
+  tab.type("From $20", "9")
+  tab.type("Up to $5,000", "9")
+  tab.type("Find a customer", customers[3].name)
+  test_tabs.wait(1s)
+
+  // Both paid exactly 4.45%.
+  expect top_row(tab)[3..6] == ["$660", "$29.37", "4.5%"]
+  tab.type("Up to $199", "10")
+  tab.click("Mobile wallet")
+  tab.type("Find a customer", customers[44].name)
+  test_tabs.wait(1s)
+  expect top_row(tab)[3..6] == ["$220", "$9.79", "4.5%"]
+}
