@@ -2,6 +2,7 @@
 import time { Date }
 import ./rules/bands { Span }
 import ./rules/money { Usd }
+import ./rules/percentages { Percent }
 
 pub const month_names: List<Text> = [
   "Jan", "Feb", "Mar", "Apr", "May", "Jun", "Jul", "Aug", "Sep", "Oct", "Nov", "Dec",
@@ -17,7 +18,7 @@ pub fn dollars(amount: Int) -> Text { "${amount.with_commas()}" }
 
 pub fn range(amounts: Span) -> Text { "{dollars(amounts.low())} to {dollars(amounts.high())}" }
 
-pub fn percent(share: F64) -> Text { "{share.to_fixed(1)}%" }
+pub fn percent(share: Percent) -> Text { "{share}%" }
 
 pub fn transfers(count: Int) -> Text {
   "{count.with_commas()} {if count == 1 { "transfer" } else { "transfers" }}"

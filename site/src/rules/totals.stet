@@ -1,7 +1,8 @@
 // Adds up receipts. Every sum here is in dollars.
 import ./audit { Receipt }
 import ./cost { Cost, nothing }
-import ./money { Usd }
+import ./money { Amount, Usd }
+import ./percentages { Percent, is_nearest, percent_of }
 
 pub type Totals {
   pub readonly count: Int,
@@ -124,6 +125,12 @@ pub fn Totals.percent(self, part: Usd) -> F64 {
 
 pub fn Totals.cost_percent(self) -> F64 { @percent(@cost.total) }
 
+pub fn Totals.rounded_cost_percent(self) -> Percent {
+  claim if @sent > 0 { is_nearest(result, @cost.total.units, @sent.units) }
+
+  percent_of(@cost.total.units, @sent.units)
+}
+
 // What a transfer of this size would cost, as a percentage, at these transfers' average fee and
 // average markup.
 pub fn Totals.typical_percent(self, dollars: F64) -> F64 {
@@ -131,4 +138,14 @@ pub fn Totals.typical_percent(self, dollars: F64) -> F64 {
 
   average_fee = F64(@cost.fee) / F64(@count)
   100.0 * average_fee / dollars + @percent(@cost.markup)
+}
+
+// The same figure, over one denominator so that it's rounded only once.
+pub fn Totals.rounded_typical_percent(self, amount: Amount, with_markup: Bool) -> Percent {
+  require @count > 0
+
+  if_all_sent_amount = i128(@count) * 100 * amount
+  markup = if with_markup { @cost.markup.units } else { 0 }
+  part = i128(@cost.fee.units) * @sent.units + if_all_sent_amount * markup
+  percent_of(part, if_all_sent_amount * @sent.units)
 }

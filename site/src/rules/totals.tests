@@ -40,3 +40,16 @@ test "the typical cost spreads the average fee over the amount" {
 }
 
 test "no receipts cost nothing" { expect total([]).cost_percent() == 0.0 }
+
+test "the figure that's written for a curve is where the curve is drawn" (
+  amount: Amount,
+  first: (Amount, cost.Method),
+  others: List<(Amount, cost.Method)>,
+) {
+  sum = total((others + [first]).map(it => sent(it.0, it.1)))
+  drawn = sum.typical_percent(F64(amount))
+  fees_alone = drawn - sum.percent(sum.cost.markup)
+  expect (F64(sum.rounded_typical_percent(amount, with_markup: true)) - drawn).abs() < 0.050001
+  expect (F64(sum.rounded_typical_percent(amount, with_markup: false)) - fees_alone).abs()
+    < 0.050001
+}

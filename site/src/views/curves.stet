@@ -5,9 +5,10 @@ import ../charts/scales { Linear }
 import ../dashboard
 import ../rules/audit { Receipt }
 import ../rules/cost { Method }
+import ../rules/percentages { percent_of }
 import ../rules/totals { Totals, total_by }
 import ../words { dollars, percent, transfers }
-import ./parts { MethodName, Panel, share }
+import ./parts { MethodName, Panel }
 
 // This is from the UN's Sustainable Development Goal 10.c.
 const target_percent = 3
@@ -67,7 +68,7 @@ pub view Curves() {
     </div>
     <Chart/>
     <p class="finding">
-      <b>{percent(share(F64(@over_target), F64(@heights.size)))}</b>
+      <b>{percent(percent_of(@over_target, @heights.size))}</b>
       " of these transfers cost more than {target_percent}% of the amount"
       if @counts_markup { "." } else { " in fees alone." }
       if @off_chart > 0 {
@@ -82,7 +83,8 @@ view Readout() {
     <b>"At {dollars(@probe)}"</b>
     for method in Method.all {
       sum = @sums.get(method) else continue
-      <span><MethodName method={method}/> " " <b>{percent(typical(sum, F64(@probe)))}</b></span>
+      share = sum.rounded_typical_percent(@probe, with_markup: @counts_markup)
+      <span><MethodName method={method}/> " " <b>{percent(share)}</b></span>
     }
   </p>
 }

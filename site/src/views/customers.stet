@@ -100,7 +100,8 @@ view Cell(row: Row, field: Str) {
     "sent" => "{dollars(row.sent.to_int(:down))}"
     "cost" => "{usd(row.cost)}"
     "share" => <span class="share">
-      <b>{percent(row.share)}</b><CostBar sum={@sums.get(row.id) else zero} full={@highest}/>
+      sum = @sums.get(row.id) else zero
+      <b>{percent(sum.rounded_cost_percent())}</b><CostBar sum={sum} full={@highest}/>
     </span>
     else => "{usd(row.lost)}"
   }

@@ -73,7 +73,7 @@ pub view Filters() {
 }
 
 view Choice(label: Str, sum: Totals, is_chosen: Bool, on.toggle, children: view()) {
-  live figure = if sum.count == 0 { "none" } else { words.percent(sum.cost_percent()) }
+  live figure = if sum.count == 0 { "none" } else { words.percent(sum.rounded_cost_percent()) }
 
   <button
     class="plain choice"

@@ -23,7 +23,7 @@ pub view Rhythms() {
           <span>
             "{habit.label} " <small>"{usd(sum.sent.div(sum.count, :half_up))} on average"</small>
           </span>
-          <b>{percent(sum.cost_percent())}</b>
+          <b>{percent(sum.rounded_cost_percent())}</b>
           <CostBar sum={sum} full={@highest}/>
         </li>
       }

@@ -11,7 +11,7 @@ pub view Summary(sum: Totals) {
         "hidden in the rate"
       </Figure>
       <Figure label="Total cost" figure={usd(sum.cost.total)} class="total">
-        "{percent(sum.cost_percent())} of what was sent"
+        "{percent(sum.rounded_cost_percent())} of what was sent"
       </Figure>
       <Figure label="Lost to dearer methods" figure={usd(sum.lost)} class="lost">
         "on {sum.overpaid.with_commas()} of {transfers(sum.count)}"
