@@ -53,3 +53,10 @@ pub fn dollars_sent(sent: [Priced]) -> Int { sent.sum(it => it.transfer.amount) 
 pub fn cost_percent(sent: [Priced]) -> F64 {
   F64(sent.sum(it => it.fee + it.markup)) / F64(dollars_sent(sent))
 }
+
+// This is long division, and a half goes up.
+pub fn write_cost_percent(sent: [Priced]) -> Text {
+  hundredths = 100 * sent.sum(it => it.fee + it.markup) / dollars_sent(sent)
+  tenths = hundredths / 10 + (if hundredths % 10 >= 5 { 1 } else { 0 })
+  "{tenths / 10}.{tenths % 10}%"
+}

@@ -8,7 +8,7 @@ pub fn percent_of(part: i128, whole: i128) -> Percent {
   claim if whole == 0 { result == 0 } else { is_nearest(result, part, whole) }
 
   if whole == 0 { return 0 }
-  Percent.read((100.0 * F64(Int(part)) / F64(Int(whole))).to_fixed(1)) else panic("it's a number")
+  Percent.units(Int((2000 * part + whole).floor_div(2 * whole)))
 }
 
 pub spec fn is_nearest(shown: Percent, part: Int, whole: Int) -> Bool {

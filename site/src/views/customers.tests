@@ -26,8 +26,8 @@ test "a new selection goes back to the top of the ranking" {
 fn model_row(name: Str, sent: [Priced]) -> Text {
   sends_to = Set.of(sent.map(it => it.transfer.destination)).map(it => it.label).join(", ")
   [_, _, total, lost] = model.summary_figures(sent) else panic("there are four figures")
-  share = model.cost_percent(sent).to_fixed(1)
-  "{name} {sends_to} {sent.size} ${model.dollars_sent(sent).with_commas()} {total} {share}% {lost}"
+  share = model.write_cost_percent(sent)
+  "{name} {sends_to} {sent.size} ${model.dollars_sent(sent).with_commas()} {total} {share} {lost}"
 }
 
 test "every row of the ranking, and its place, agrees with the plain model" {

@@ -45,13 +45,11 @@ test "each list follows the brush and the other list" {
 
   for place in Destination.all {
     own = sent.filter(it => it.transfer.destination == place and it.transfer.method == :cash)
-    expect tab.attribute(place.label, "aria-description")
-      == "{model.cost_percent(own).to_fixed(1)}%"
+    expect tab.attribute(place.label, "aria-description") == model.write_cost_percent(own)
   }
 
   for method in Method.all {
     own = sent.filter(it => it.transfer.destination == :kenya and it.transfer.method == method)
-    expect tab.attribute(method.label, "aria-description")
-      == "{model.cost_percent(own).to_fixed(1)}%"
+    expect tab.attribute(method.label, "aria-description") == model.write_cost_percent(own)
   }
 }
