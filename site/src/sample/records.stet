@@ -45,11 +45,11 @@ data Sender {
 
 pub fn invent_ledger() -> Ledger {
   var rng = random.new(seed)
-  var books = Ledger { customers: [], prices: invent_prices(edit rng), receipts: [] }
+  var books = Ledger(invent_prices(edit rng))
   for home in Destination.all {
     for name in invent_names(edit rng, home, community(home).size) {
       sender = invent_sender(edit rng, books.customers.size, home)
-      books.customers.push(Customer { name, habit: sender.habit })
+      books.add_customer(Customer { name, habit: sender.habit })
       for day in sending_days(edit rng, sender.habit) { send(edit rng, edit books, sender, day) }
     }
   }
@@ -94,7 +94,7 @@ fn send(edit rng: Rng, edit books: Ledger, sender: Sender, day: Date) {
     amount,
   }
 
-  books.receipts.push(audit.audit(transfer, books.prices) else panic("the method was on the board"))
+  if not books.add_transfer(transfer) { panic("a known customer chose a method on the board") }
 }
 
 fn neighbor(home: Destination) -> Destination {
