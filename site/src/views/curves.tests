@@ -77,3 +77,25 @@ test "the readout rounds a half up" {
   // Cash costs $8.50 there, which is 0.85%.
   expect tab.texts(css(".readout b")) == ["At $1,000", "0.6%", "0.9%"]
 }
+
+test "the page warns that the lowest curve may not be the cheapest choice" {
+  tab = open_tab("/")
+  for choice in ["El Salvador", "Nigeria"] { tab.click(choice) }
+
+  // Cash has the lowest curve, though a deposit is cheaper in each country.
+  expect tab.texts(css(".readout b")) == ["At $200", "5.8%", "5.1%", "6.2%"]
+  for place in ["el_salvador", "nigeria"] {
+    tab.click(css("#strip-{place}"))
+    totals = tab.texts(css(".quote dd.sum")).filter_map(total => total[1..].to_float())
+    expect totals[0] < totals[1]
+  }
+
+  expect tab.has_text(css("#curves"), "the lowest curve isn’t always the cheapest choice")
+}
+
+test "the curves aren't said to count the markup once it's turned off" {
+  tab = open_tab("/")
+  expect tab.has_text(css("#curves .heading"), "average fee and markup to each amount")
+  tab.click("Count the hidden markup")
+  expect tab.has_text(css("#curves .heading"), "average fee to each amount")
+}
