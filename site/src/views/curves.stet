@@ -50,10 +50,12 @@ fn typical(sum: Totals, amount: F64) -> F64 {
 }
 
 pub view Curves() {
+  live counted = if @counts_markup { "fee and markup" } else { "fee" }
+
   <Panel
     id="curves"
     title="What it costs them"
-    hint="A dot is a transfer. A curve applies a method’s average fee and markup to each amount."
+    hint="A dot is a transfer. A curve applies a method’s average {@counted} to each amount."
   >
     <div class="toolbar">
       <Readout/>
@@ -74,6 +76,11 @@ pub view Curves() {
       if @off_chart > 0 {
         " " <span class="muted">"Off the top of the chart: {transfers(@off_chart)}."</span>
       }
+    </p>
+    <p class="hint">
+      "Each method has its own mix of destinations and days, so the lowest curve isn’t always the "
+      "cheapest choice. For that, "
+      <a href="#cheapest">"compare one day’s prices"</a> "."
     </p>
   </Panel>
 }
