@@ -15,6 +15,12 @@ These need Node 22.15 or later, and some tests need Chromium.
     stet prove          # proves the claims
     stet release        # writes the site to site/dist
 
+## Questions for the owner
+
+1. **Should a break-even wait until a whole cent is saved?** It's now the first amount at which the winner is cheaper before rounding. At 1,985 of the year's 5,431 break-evens, the two quotes still tie, as they do at $145 to Mexico on Dec 31. Ties end within $10, and the winner never costs more. Starting after the last tie would agree with the quotes, but not with where the lines cross.
+2. **Should the cost curves compare like with like?** Each averages its own method's transfers, as the list of methods does, so it shows what was paid and not what's cheapest. With El Salvador and Nigeria chosen, cash is lowest at $200, though a deposit was cheaper in both on every day. The page warns of this. Using just the destinations and days that had every method would be a fairer contest, but would leave transfers out.
+3. **Should the selection survive a reload?** It doesn't. It could be kept in the address, and then shared as a link.
+
 ## The rules, and what's proved
 
 **Fee and markup add up to the total cost, to the cent.** That's proved for every transfer, quote and sum. It's also proved that a transfer's markup is within half a cent of the exact figure, and is zero at the midmarket rate, and that in any total, every cent handed over either arrived or is counted as a cost.
@@ -24,6 +30,7 @@ These need Node 22.15 or later, and some tests need Chromium.
 **A method is a cheaper alternative only if it was available for that destination on that day.** These are proved:
 
 - A transfer is priced from its own destination's offers for its own day. The alternative is one of those and would have saved exactly the loss, and none of them would have saved more. A transfer is refused only if its own method wasn't on offer.
+- Every receipt in the ledger is priced from that ledger's own prices, and belongs to one of its customers.
 - A method has a quote just when it's on offer. It's "Cheapest" just when none of that day's offers costs less. Otherwise one of them would save exactly the sum that's shown as "more", and none would save more than that. A quote and a receipt for the same transfer agree on the cost and the saving.
 - Posting one destination's prices for a day leaves every other day and destination alone.
 - The periods listed as "Unavailable" cover just the days of the year when the method had no offer. They're in order, and none is split in two.
@@ -35,27 +42,28 @@ These are proved too:
 - A selection picks just the receipts that match its destinations, methods and amounts, and all of them if nothing is chosen. Toggling one choice leaves the others alone, and the brush selects just the amounts that the bars under it count.
 - The overall totals are the sums of the receipts that they're given. Where the page totals by customer, destination, method or habit, every receipt has a group, and a group's count, dollars sent and arrived, fees, markup and losses come from just its own receipts. The groups' counts, costs and losses add up to the whole.
 - Each part of a column in the histogram or the chart of months counts just its own transfers, or their dollars.
+- A cost's written percentage is the nearest tenth to its exact share of what was sent, and a half goes up.
 - A ranking of losses has every group that lost anything, once, from the largest loss down.
 
 ## Where the proofs stop
 
 - They're about the functions in rules/, and not about what a view passes to one or prints from its answer. So handing a quote the chosen day's prices is only tested, and so is grouping a panel by the right thing, such as the sender's habit.
-- They're about calls that return. Overflow in a sum, a customer or a column that doesn't exist, a method that's added twice to a day's prices, and a day with no prices are checked at run time, and would panic.
+- A rate's number is public, so code could multiply it out and call the answer dollars. None does, but only tests would notice.
+- They're about calls that return. Overflow in a sum, a column that doesn't exist, a method that's added twice to a day's prices, and a day with no prices are checked at run time, and would panic.
 - The claims about groups and columns are proved for each grouping that the page uses, so a new one gets its own proof. Its key can't read the page's state, which is why `Ledger.total_by_habit` is in rules/.
 
 ## What's only tested
 
-The rest is only tested: the percentages and average curves, the order of customers and destinations (which is by a percentage), which receipts are a customer's, each destination's currency, how money is written, the invented records, and all that's drawn. It has been tried only in Chromium.
+The rest is only tested: the average curves and their readout, which transfers are over the 3% target, the order of customers and destinations (which is by an unrounded, floating-point percentage), that a strip changes only at a break-even, which receipts are a customer's, each destination's currency, how money is written, the invented records, and all that's drawn. It has been tried only in Chromium. On a touch screen the columns' tooltips don't open, so a month's exact dollars can't be read there.
 
 The page tests read back figures, tables, bars and paths. Some compare them with answers worked out apart from this program, which would have to be worked out again for another sample. Others use model.tests, a plain version in whole cents that shares no pricing, picking or grouping with the page. Those cover all 250 rows of the ranking, one customer's receipts, every destination's quotes, the filters, and the totals, losses and months after each of 120 random choices.
 
 ## Where the brief was silent
 
 - Customers send whole US dollars, from $20 to $5,000, and pay the fee on top. Rates are quoted in a currency's smallest unit, so what arrives is exact and a cost is rounded only once.
-- An alternative sends the same number of dollars. A tie is no loss, and filtering a method out doesn't stop it from being an alternative.
+- An alternative sends the same number of dollars. If two would save the same, the first in that day's prices is named. A tie with the chosen method is no loss, and filtering a method out doesn't stop it from being an alternative.
 - A group's percentage is its cost divided by what it sent, so large transfers weigh more.
-- The cost curves are averages over the selected transfers, so where they cross is only a guide. Break-evens come from one destination's prices on one day.
-- The selection isn't kept after a reload.
+- Break-evens come from one destination's prices on one day, and not from the curves.
 
 ## The code
 
