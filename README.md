@@ -3,7 +3,7 @@
 A dashboard for a bank that wants to know whether its overseas payments are fairly priced. It adds each transfer's visible fee to the markup hidden in its exchange rate, for an invented year of 4,265 transfers by 250 customers to eight countries. It runs in the browser with no server, and is written in Stet, whose pages are experimental.
 
 - **Click** destinations and payout methods, or **drag** across the histogram of amounts. The totals, cost curves, habits, customers and losses follow. The slider under the histogram does the same from a keyboard.
-- **Point** at a column for its figures, or Tab to its chart and use the left and right arrows. Point at the cost curves, or type an amount, to compare them there.
+- **Point** at a column for its figures, tap it, or Tab to its chart and use the left and right arrows. A tap's figures stay until the next tap or change of selection. Point at the cost curves, or type an amount, to compare them there.
 - **Turn off "Count the hidden markup"** to see how the methods compare on fees alone.
 - **Click a customer** for their receipts, each with its rates and its cheaper alternative.
 - **Choose a day and a destination** to see the amounts at which one method overtakes another, and to price any amount.
@@ -54,7 +54,7 @@ These are proved too:
 
 ## What's only tested
 
-The rest is only tested: the average curves and their readout, which transfers are over the 3% target, the order of customers and destinations (which is by an unrounded, floating-point percentage), that a strip changes only at a break-even, which receipts are a customer's, each destination's currency, how money is written, the invented records, and all that's drawn. It has been tried only in Chromium. On a touch screen the columns' tooltips don't open, so a month's exact dollars can't be read there.
+The rest is only tested: the average curves and their readout, which transfers are over the 3% target, the order of customers and destinations (which is by an unrounded, floating-point percentage), that a strip changes only at a break-even, which receipts are a customer's, each destination's currency, how money is written, the invented records, and all that's drawn. It has been tried only in Chromium.
 
 The page tests read back figures, tables, bars and paths. Some compare them with answers worked out apart from this program, which would have to be worked out again for another sample. Others use model.tests, a plain version in whole cents that shares no pricing, picking or grouping with the page. Those cover all 250 rows of the ranking, one customer's receipts, every destination's quotes, the filters, and the totals, losses and months after each of 120 random choices.
 

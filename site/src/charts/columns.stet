@@ -3,6 +3,7 @@ import page { Window }
 import ../rules/cost { Method }
 import ../rules/stacks { Column, Measure }
 import ../words
+import ./pinned_tip { PinnedTip }
 import ./plot { Plot }
 import ./scales { Linear, Tick }
 
@@ -23,6 +24,21 @@ pub view Columns(stacks: [Column], measure: Measure, across: [Tick], children: v
   // A column's tooltip shows while it has the focus. Tab stops at just this one.
   var current = 0
 
+  // Where a finger or a pen came down. It's a tap if it lifts from the same column.
+  var touched: Int? = none
+
+  fn column_id(index: Int) -> Text { "column-{@id}-{index}" }
+
+  fn touched_by(pointer: PointerEvent) -> Int? {
+    if not (pointer.touch or pointer.pen) { return none }
+    (pointer.x / pointer.width * F64(stacks.size)).floor().to_int_clamped(0, stacks.size - 1)
+  }
+
+  fn end_touch(pointer: PointerEvent) {
+    if touched_by(pointer) is some(index) and @touched == index { pinned_tip.pin(column_id(index)) }
+    @touched = none
+  }
+
   fn move_focus(key: KeyEvent) {
     if key.alt or key.ctrl or key.meta { return }
     step = match key.key {
@@ -32,7 +48,7 @@ pub view Columns(stacks: [Column], measure: Measure, across: [Tick], children: v
     }
 
     key.prevent_default()
-    Window.focus("column-{@id}-{(@current + step).floor_mod(stacks.size)}")
+    Window.focus(column_id((@current + step).floor_mod(stacks.size)))
   }
 
   <Plot
@@ -40,6 +56,8 @@ pub view Columns(stacks: [Column], measure: Measure, across: [Tick], children: v
     up={@scale.ticks(prefix: if measure == :dollars { "$" } else { "" })}
     role="group"
     ...
+    on.pointerdown={@touched = touched_by(event)}
+    on.pointerup={end_touch(event)}
   >
     <div class="stacks">
       for i, column in stacks {
@@ -63,4 +81,7 @@ pub view Columns(stacks: [Column], measure: Measure, across: [Tick], children: v
     </div>
     children()
   </Plot>
+  for i, column in stacks {
+    <PinnedTip element_id={column_id(i)} text={describe(column, measure)}/>
+  }
 }

@@ -62,10 +62,10 @@ test "a tapped column's figures stay until the next tap or change of selection" 
   // A finger that scrolls the page isn't a tap, even if it starts on another column.
   top = tab.bounding_box(bar).y
   tab.finger_down(column(panel, 3), 4.0, 40.0)
-  tab.finger_move(column(panel, 3), 4.0, 240.0)
+  tab.finger_move(column(panel, 3), 4.0, -160.0)
   tab.finger_up()
   wait(5s)
-  expect tab.bounding_box(bar).y > top and tips(tab) == shown and is_tip_on_screen(tab, 390)
+  expect tab.bounding_box(bar).y < top and tips(tab) == shown and is_tip_on_screen(tab, 390)
 
   tab.tap(bar)
   expect tips(tab) == shown
