@@ -92,3 +92,17 @@ test "a finger that drags across the histogram selects amounts, and leaves no fi
   tab.finger_up()
   expect tips(tab).is_empty() and tab.texts(css("#amounts .range")) == ["$100 to $299"]
 }
+
+test "when Tab scrolls the page to a column, its figures show at once" {
+  set_time_limit(120s)
+  tab = open_tab("/")
+  tab.resize(1360, 500)
+  tab.focus("Count the hidden markup")
+  wait(1s)
+  top = tab.bounding_box(css("#seasons")).y
+  while tab.count(css("#seasons :focus")) == 0 { tab.press("tab") }
+  wait(1s)
+  expect tab.bounding_box(css("#seasons")).y < top
+  expect tips(tab)
+    == ["Jan: $51,560 by bank deposit, $56,200 by cash pickup, $22,135 by mobile wallet"]
+}
