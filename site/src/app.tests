@@ -83,14 +83,21 @@ test "no chart takes a right click, or a press that began elsewhere, for a click
 
 // A strip's segments are left out. Enter on a strip lists the same amounts as break-evens.
 test "Tab and the arrow keys bring up every tooltip that a mouse can" with test_tabs {
-  set_time_limit(120s)
-  tab = open_tab("/")
-  var tips = Set<Text>()
-  while not tab.is_focused("Dollars to send") {
-    tab.press("tab")
+  set_time_limit(3m)
+  (key, start, finish) = each(
+    ("tab", "who pays the most", "Dollars to send"),
+    ("shift+tab", "Dollars to send", "who pays the most"),
+  )
 
-    // Tab may have scrolled the page, which hides a tooltip, so the first one is read last.
-    if tab.count(css("[data-tip]:focus")) == 1 { tab.press("right") }
+  // The window is so short that the page scrolls to each chart, from above or from below.
+  tab = open_tab("/")
+  tab.resize(700, 240)
+  expect tab.bounding_box(css("#amounts")).y > 240.0
+  tab.focus(start)
+  var tips = Set<Text>()
+  while not tab.is_focused(finish) {
+    tab.press(key)
+    if tab.count(css("[data-tip]:focus")) == 0 { expect tab.texts(css("[role=tooltip]")) == [] }
     while tab.attribute(css(":focus"), "data-tip") is some(tip) and not tips.has(tip) {
       test_tabs.wait(500ms)
       expect tab.texts(css("[role=tooltip]")) == [tip]
