@@ -61,10 +61,13 @@ main { display: grid; grid-template-columns: minmax(0, 1fr); gap: 1.25rem; align
 #amounts { --plot-height: 6.5rem; }
 #brush { cursor: crosshair; touch-action: pan-y; user-select: none; }
 #gaps { cursor: crosshair; }
-#pinned-tip { pointer-events: none; }
 #statement { width: min(70rem, 100vw - 1rem); max-width: none; }
 :root:has(:modal) { overflow: hidden; }
 #seasons { --column-gap: 0.7%; }
+
+/* A pinned tip lets a finger through to what's under it, and no other tip shows beside it. */
+#pinned-tip { pointer-events: none; }
+:root:has(#pinned-tip) .hover-tip { display: none; }
 
 .ranking { display: grid; gap: 0.8rem; margin: 0.8rem 0 0; padding: 0; list-style: none; }
 .ranking li { display: grid; grid-template-columns: 1fr auto; gap: 0.2rem 0.5rem; margin: 0; }

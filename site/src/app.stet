@@ -31,7 +31,7 @@ view Page() {
       }
       <Notes/>
     </main>
-    <Tooltips/>
+    <Tooltips popup_class="hover-tip"/>
   </div>
 }
 

@@ -35,7 +35,10 @@ pub view Columns(stacks: [Column], measure: Measure, across: [Tick], children: v
   }
 
   fn end_touch(pointer: PointerEvent) {
-    if touched_by(pointer) is some(index) and @touched == index { pinned_tip.pin(column_id(index)) }
+    if touched_by(pointer) is some(index) and @touched == index {
+      pinned_tip.pin_tapped(column_id(index))
+    }
+
     @touched = none
   }
 
@@ -67,7 +70,10 @@ pub view Columns(stacks: [Column], measure: Measure, across: [Tick], children: v
           aria-label={describe(column, measure)}
           data-tip={markup.attribute_text(describe(column, measure))}
           tabindex={if i == @current { 0 } else { -1 }}
-          on.focus={@current = i}
+          on.focus={
+            @current = i
+            pinned_tip.pin_focused(column_id(i))
+          }
           on.keydown={move_focus(event)}
         >
           for method in Method.all {

@@ -106,3 +106,38 @@ test "when Tab scrolls the page to a column, its figures show at once" {
   expect tips(tab)
     == ["Jan: $51,560 by bank deposit, $56,200 by cash pickup, $22,135 by mobile wallet"]
 }
+
+test "the focused column's figures go at Escape or the wheel, and give way to the mouse" {
+  set_time_limit(120s)
+  tab = open_tab("/")
+  tab.focus("From $20")
+  tab.press("shift+tab")
+  wait(1s)
+  expect tips(tab) == ["$20 to $24: 0 by bank deposit, 0 by cash pickup, 0 by mobile wallet"]
+  tab.press("escape")
+  wait(1s)
+  expect tips(tab).is_empty()
+
+  tab.press("right")
+  expect tips(tab).size == 1
+  tab.hover(column("#amounts", 10))
+  wait(1s)
+  expect tips(tab)
+    == ["$150 to $199: 190 by bank deposit, 250 by cash pickup, 171 by mobile wallet"]
+
+  tab.hover(css("h1"))
+  tab.press("right")
+  expect tips(tab).size == 1
+  tab.scroll_by(css("h1"), 0.0, 100.0)
+  wait(1s)
+  expect tips(tab).is_empty()
+}
+
+test "a mouse's click on a column leaves no figures behind" {
+  set_time_limit(120s)
+  tab = open_tab("/")
+  tab.click(column("#amounts", 10))
+  tab.hover(css("h1"))
+  wait(1s)
+  expect tab.is_visible("611 transfers") and tips(tab).is_empty()
+}

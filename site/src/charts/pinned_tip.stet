@@ -1,36 +1,57 @@
-// A tooltip that stays up. Stet's own serve the mouse, but a press or a scroll hides them.
+// A tooltip for a tap or the keyboard's focus. Stet's own serve the mouse, but any press or scroll
+// hides them, even the scroll that Tab makes.
 import browser
 import page
 import widgets/floating
 import ../dashboard
 
-// The id of the element whose tip is showing.
-var pinned: Text? = none
+type Cause = tap | focus
+data Pin { element_id: Text, cause: Cause }
 
-pub action pin(element_id: Text) {
+var pinned: Pin? = none
+
+pub action pin_tapped(element_id: Text) {
   restart if running
 
   // The tap may change the selection too, which mustn't unpin its own tip.
   await next_draw()
-  @pinned = element_id
+  @pinned = Pin { element_id, cause: :tap }
 }
 
-task unpin_at_next_tap {
-  run while @pinned is not none
+// A click or a tap gives the focus too, but not visibly.
+pub fn pin_focused(element_id: Str) {
+  if page.exists(":focus-visible") { @pinned = Pin { element_id, cause: :focus } }
+}
 
-  // This runs before any chart pins another. A finger that scrolls sends no pointerup.
-  window.on_pointerup(_ => @pinned = none, capture: true)
+fn unpin() { @pinned = none }
+
+// The listeners capture, so they run before a chart pins the next tip.
+task listen_while_pinned {
+  run while @pinned is not none
+  restart on @pinned?.cause
+
+  // A finger that scrolls sends no pointerup.
+  window.on_pointerup(_ => unpin(), capture: true)
+  window.on_pointermove(pointer => {
+    if pointer.pointer_type == "mouse" and page.exists("[data-tip]:hover") { unpin() }
+  })
+
+  if @pinned?.cause == :focus {
+    window.on_blur(_ => unpin(), capture: true)
+    window.on_keydown(_ => unpin(), capture: true)
+    window.on_wheel(_ => unpin(), capture: true, passive: true)
+  }
 }
 
 task unpin_at_next_selection {
   restart on dashboard.chosen
 
-  @pinned = none
+  unpin()
 }
 
 // Shows the text beside an element, for as long as that's the pinned one.
 pub view PinnedTip(element_id: Str, text: Str) {
-  if @pinned == element_id {
+  if @pinned?.element_id == element_id {
     <floating.Panel
       id="pinned-tip"
       anchor={:element(page.id_selector(element_id))}
