@@ -64,6 +64,7 @@ The page tests read back figures, tables, bars and paths. Some compare them with
 - An alternative sends the same number of dollars. If two would save the same, the first in that day's prices is named. A tie with the chosen method is no loss, and filtering a method out doesn't stop it from being an alternative.
 - A group's percentage is its cost divided by what it sent, so large transfers weigh more.
 - Break-evens come from one destination's prices on one day, and not from the curves.
+- From 320 pixels up, no two labels on a chart's axis touch. A short axis leaves some out, but keeps the least and greatest amounts.
 
 ## The code
 

@@ -5,8 +5,14 @@
   container-type: inline-size;
 }
 .plot > div { position: relative; }
-span { position: absolute; font-size: clamp(0.6rem, 3cqi, 0.72rem); color: var(--muted-foreground); }
+.up, .across { font-size: clamp(0.6rem, 3cqi, 0.72rem); line-height: 1; }
+span { position: absolute; color: var(--muted-foreground); }
 .up span { right: 0.5rem; translate: 0 50%; }
-.across { grid-column: 2; }
-.across span { top: 0.25rem; translate: -50%; }
+.across { grid-column: 2; container-type: inline-size; }
+.across span { top: 0.4rem; translate: -50%; }
 hr { position: absolute; width: 100%; margin: 0; border: 0; border-top: 1px solid var(--grid); }
+
+/* A label is left out while its axis is shorter than scales.stet says that it needs. */
+@container (width < 26em) { .needs-26 { display: none; } }
+@container (width < 29em) { .needs-29 { display: none; } }
+@container (width < 40em) { .needs-40 { display: none; } }

@@ -1,4 +1,4 @@
-import ./scales { Tick }
+import ./scales { Tick, with_room_needed }
 
 // A chart's axes and grid. Everything in it is placed by percentages and its labels are HTML, so
 // it fits any width without shrinking its text. Attributes and handlers go to the plotting area.
@@ -12,7 +12,9 @@ pub view Plot(across: [Tick], up: [Tick], children: view(), ...div) {
       children()
     </div>
     <div class="across" aria-hidden="true">
-      for tick in across { <span style.left="{tick.at}%">{tick.label}</span> }
+      for (tick, room) in with_room_needed(across) key tick.label {
+        <span class="needs-{room}" style.left="{tick.at}%">{tick.label}</span>
+      }
     </div>
   </div>
 }

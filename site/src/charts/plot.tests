@@ -59,3 +59,16 @@ test "no two labels on a chart touch, whichever amounts are chosen" {
     }
   }
 }
+
+test "labels are left out only where room is short" {
+  set_time_limit(120s)
+  tab = open_tab("/")
+  tab.resize(320, 800)
+  expect tab.texts(css("#seasons .across span")).join(" ") == "Jan Mar May Jul Sep Nov"
+  tab.resize(390, 800)
+
+  // Measuring moves this test to Chromium. The simulated browser misjudges a container's ems.
+  expect tab.bounding_boxes(css("#seasons .across span")).size == 12
+  expect tab.texts(css("#amounts .across span")).join(" ")
+    == "$20 $50 $100 $200 $500 $1,000 $2,000 $5,000"
+}

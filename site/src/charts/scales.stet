@@ -56,3 +56,31 @@ pub fn Logarithmic.ticks(self) -> List<Tick> {
   values = [@low] + round.filter(value => 10.0 < @at(F64(value)) < 88.0) + [@high]
   values.map(value => Tick { at: @at(F64(value)), label: words.dollars(value) })
 }
+
+// The lengths of axis, in ems, at which more labels may appear. plot.css has a rule for each but
+// the first, which is the shortest axis in a window of 320 pixels.
+const axis_lengths: List<Int> = [20, 26, 29, 40]
+
+// In ems. This is generous, since the font depends on the device.
+fn Tick.width(self) -> F64 {
+  @label.bytes.sum(c => if c == ',' { 0.25 } else { 0.6 })
+}
+
+fn Tick.is_clear_of(self, other: Tick, axis_length: Int) -> Bool {
+  distance = (@at - other.at).abs() / 100.0 * F64(axis_length)
+  distance >= (@width() + other.width()) / 2.0 + 0.35
+}
+
+// The ticks, each with the length of axis from which there's room for its label. The ends of the
+// axis have first claim on the room.
+pub fn with_room_needed(ticks: [Tick]) -> List<(Tick, Int)> {
+  var placed = List<(Tick, Int)>()
+  for length in axis_lengths {
+    for tick in ticks.sorted_by(it => 0.0 < it.at < 100.0) {
+      // A tick that's already placed isn't clear of itself.
+      if placed.all(((other, _)) => tick.is_clear_of(other, length)) { placed.push((tick, length)) }
+    }
+  }
+
+  placed.sorted_by(((tick, _)) => tick.at)
+}

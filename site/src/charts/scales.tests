@@ -1,3 +1,5 @@
+import ../rules/bands { Span, band_count }
+
 fn labels(ticks: [Tick]) -> Text { ticks.map(tick => tick.label).join(" ") }
 
 test "a linear axis ends at a round number" {
@@ -16,4 +18,16 @@ test "a log axis gives each tenfold step the same room" {
   expect scale.at(200.0) == 50.0 and scale.nearest(50.0) == 200
   expect scale.nearest(-5.0) == 20 and scale.nearest(140.0) == 2000
   expect labels(scale.ticks()) == "$20 $50 $100 $200 $500 $1,000 $2,000"
+}
+
+test "every range of amounts keeps both ends on a phone, and all its labels on a long axis" {
+  for last in 0..band_count {
+    for first in 0..=last {
+      span = Span.between(first, last)
+      ticks = Logarithmic { low: span.low(), high: span.high() }.ticks()
+      placed = with_room_needed(ticks)
+      expect placed.map(it => it.0) == ticks
+      expect placed[0].1 == 20 and placed[placed.size - 1].1 == 20
+    }
+  }
 }
