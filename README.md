@@ -15,11 +15,21 @@ These need Node 22.15 or later, and some tests need Chromium.
     stet prove          # proves the claims
     stet release        # writes the site to site/dist
 
-## Questions for the owner
+## The owner's decisions
 
-1. **Should a break-even wait until a whole cent is saved?** It's now the first amount at which the winner is cheaper before rounding. At 1,985 of the year's 5,431 break-evens, the two quotes still tie, as they do at $145 to Mexico on Dec 31. Ties end within $10, and the winner never costs more. Starting after the last tie would agree with the quotes, but not with where the lines cross.
-2. **Should the cost curves compare like with like?** Each averages its own method's transfers, as the list of methods does, so it shows what was paid and not what's cheapest. With El Salvador and Nigeria chosen, cash is lowest at $200, though a deposit was cheaper in both on every day. The page warns of this. Using just the destinations and days that had every method would be a fairer contest, but would leave transfers out.
-3. **Should the selection survive a reload?** It doesn't. It could be kept in the address, and then shared as a link.
+1. **A break-even is the first amount at which the winner is cheaper before rounding.** So the two quotes there may still tie, as they do at $145 to Mexico on Dec 31.
+2. **The cost curves show what customers paid, so no transfer is left out.** Each averages its own method's transfers, and the page warns that the lowest curve isn't always the cheapest choice.
+3. **The selection survives a reload, and is a link to share.** The next section has the rules.
+
+## The selection in the address
+
+The address holds the destinations, methods and amounts, as in `?to=kenya,mexico&by=cash&amounts=100-499`. Opening it gives that very selection, and no address breaks the page. Nothing else is kept, so the day, the search and the typed amounts start afresh.
+
+- Destinations are in lower case, with `el_salvador` for El Salvador. Methods are `bank`, `cash` and `wallet`.
+- The parts are written in that order, with their names in alphabetical order. A part is left out if nothing of its kind is chosen, so Show all leaves no query. If every method or every destination is chosen, they're all written, though that narrows nothing. Otherwise the link would open with none of their buttons pressed.
+- On reading, a comma may be escaped, and the order and repeats of names don't matter. An unknown name or part is ignored, and a list with no known name narrows nothing. If `to` or `by` comes twice, both count, and if `amounts` does, the first counts.
+- Amounts are two whole numbers from 20 to 5,000, the first no larger than the second. They're widened to the whole bars that hold them. Anything else means all amounts.
+- Changing the selection doesn't scroll, move the focus or add a step to Back. The page's own links keep the selection. Each of those is a step, so Back returns to the selection that it was followed from, and closes any open receipts if that's a different one.
 
 ## The rules, and what's proved
 
@@ -40,6 +50,7 @@ These are proved too:
 - The break-evens list every crossing from $21 to $5,000, once each, from the smallest up. Each is between two methods on offer, and the winner is cheaper at that amount and every larger one, and at no smaller one, before rounding. A method that's no dearer before rounding is no dearer after it.
 - The stretches behind each "cheapest method" strip cover the chosen amounts, and no method on offer beats the one named.
 - A selection picks just the receipts that match its destinations, methods and amounts, and all of them if nothing is chosen. Toggling one choice leaves the others alone, and the brush selects just the amounts that the bars under it count.
+- The `to`, `by` and `amounts` that are written for a selection read back as the very same choices. Two numbers are accepted as amounts just when they're in order and from 20 to 5,000, and each is then in the bar at its end of the range. Reading an address never panics. Joining the parts into an address, splitting it again and keeping it in the browser are only tested.
 - The overall totals are the sums of the receipts that they're given. Where the page totals by customer, destination, method or habit, every receipt has a group, and a group's count, dollars sent and arrived, fees, markup and losses come from just its own receipts. The groups' counts, costs and losses add up to the whole.
 - Each part of a column in the histogram or the chart of months counts just its own transfers, or their dollars.
 - A cost's written percentage is the nearest tenth to its exact share of what was sent, and a half goes up.
@@ -56,7 +67,7 @@ These are proved too:
 
 The rest is only tested: the average curves and their readout, which transfers are over the 3% target, the order of customers and destinations (which is by an unrounded, floating-point percentage), that a strip changes only at a break-even, which receipts are a customer's, each destination's currency, how money is written, the invented records, and all that's drawn. It has been tried only in Chromium.
 
-The page tests read back figures, tables, bars and paths. Some compare them with answers worked out apart from this program, which would have to be worked out again for another sample. Others use model.tests, a plain version in whole cents that shares no pricing, picking or grouping with the page. Those cover all 250 rows of the ranking, one customer's receipts, every destination's quotes, the filters, and the totals, losses and months after each of 120 random choices.
+The page tests read back figures, tables, bars and paths. Some compare them with answers worked out apart from this program, which would have to be worked out again for another sample. Others use model.tests, a plain version in whole cents that shares no pricing, picking or grouping with the page. Those cover all 250 rows of the ranking, one customer's receipts, every destination's quotes, the filters, and the totals, losses and months after each of 120 random choices, with a reload after every tenth.
 
 ## Where the brief was silent
 
@@ -68,6 +79,6 @@ The page tests read back figures, tables, bars and paths. Some compare them with
 
 ## The code
 
-In site/src, rules/ has the types, the arithmetic and the claims, with no vars or views. sample/ invents the records from a fixed seed, dashboard.stet holds the selection, charts/ draws axes and marks, and views/ has the panels.
+In site/src, rules/ has the types, the arithmetic and the claims, with no vars or views. sample/ invents the records from a fixed seed, dashboard.stet keeps the selection in the address, charts/ draws axes and marks, and views/ has the panels.
 
-The page uses Stet's look, data table, dialog, range slider and tooltips. It leaves out the combobox's MultiSelect, since the filters are also bar charts that should stay in view, and tabs, since the panels are meant to be seen changing together. This toolchain has no part for charts.
+The page uses Stet's look, data table, dialog, range slider and tooltips. The tooltips serve the mouse, but any press or scroll hides them, so a tap or the keyboard shows a column's figures in Stet's floating panel. The page leaves out the combobox's MultiSelect, since the filters are also bar charts that should stay in view, and tabs, since the panels are meant to be seen changing together. This toolchain has no part for charts.

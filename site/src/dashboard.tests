@@ -91,10 +91,19 @@ test "after each choice, the totals, losses and months agree with the plain mode
   priced = model.price_all(records.invent_ledger())
   tab = open_tab("/")
   var rng = random.new(1), choices = List<Choice>(), sizes = List<Int>()
-  for _ in 0..120 {
+  for step in 0..120 {
     choice = draw_choice(edit rng)
     choose(tab, choice)
     choices.push(choice)
+
+    // The session then goes on from what the address alone gives.
+    if step % 10 == 9 {
+      before = (tab.texts(css("aside [aria-pressed=true]")), tab.texts(css("#amounts .range")))
+      tab.reload()
+      expect (tab.texts(css("aside [aria-pressed=true]")), tab.texts(css("#amounts .range")))
+        == before
+    }
+
     sent = selected_by(choices, priced)
     check_panels(tab, sent)
     sizes.push(sent.size)

@@ -72,11 +72,13 @@ pub view Customers() {
     on.query: @query = value,
   )
 
-  // A new selection is a new ranking, which should be read from its top.
+  // A new selection is a new ranking, which should be read from its top. Back can bring one
+  // while a customer's receipts are open, and it may have none of them.
   task return_to_top {
     restart on dashboard.chosen
 
     @query.page = 1
+    @opened = none
   }
 
   <Panel id="customers" title="Who pays the most" hint="Click a customer to see their receipts.">
