@@ -21,7 +21,8 @@ pub view Rhythms() {
         sum = @sums.get(habit) else continue
         <li>
           <span>
-            "{habit.label} " <small>"{usd(sum.sent.div(sum.count, :half_up))} on average"</small>
+            "{habit.label} "
+            <small>"sends {usd(sum.sent.div(sum.count, :half_up))} on average"</small>
           </span>
           <b>{percent(sum.rounded_cost_percent())}</b>
           <CostBar sum={sum} full={@highest}/>

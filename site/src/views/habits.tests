@@ -5,9 +5,15 @@ with test_tabs
 test "each habit's cost follows the selection" {
   tab = open_tab("/")
   expect tab.texts(css("#rhythms b")) == ["7.4%", "4.8%", "3.1%", "2.4%"]
+  expect tab.texts(css("#rhythms li > span:first-child")) == [
+    "Every week sends $111.06 on average",
+    "Every two weeks sends $216.59 on average",
+    "Every month sends $537.25 on average",
+    "Now and then sends $1,521.84 on average",
+  ]
   tab.click("India")
   expect tab.texts(css("#rhythms b")) == ["3.2%", "2.1%", "1.6%"]
-  expect tab.is_visible("Every two weeks $242.31 on average")
+  expect tab.is_visible("Every two weeks sends $242.31 on average")
 }
 
 test "each month's column adds up the selected transfers" {
