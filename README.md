@@ -5,7 +5,7 @@ A dashboard for a bank that wants to know whether its overseas payments are fair
 - **Click** destinations and payout methods, or **drag** across the histogram of amounts. The totals, cost curves, habits, customers and losses follow. The slider under the histogram does the same from a keyboard.
 - **Point** at a column for its figures, tap it, or Tab to its chart and use the left and right arrows. A tap's figures stay until the next tap or change of selection. Point at the cost curves, or type an amount, to compare them there.
 - **Turn off "Count the hidden markup"** to see how the methods compare on fees alone.
-- **Click a customer** for their receipts, each with its rates and its cheaper alternative.
+- **Click a customer** for their receipts, each with its destination, its rates and its cheaper alternative.
 - **Choose a day and a destination** to see the amounts at which one method overtakes another, and to price any amount.
 
 These need Node 22.15 or later, and some tests need Chromium.

@@ -61,7 +61,7 @@ main { display: grid; grid-template-columns: minmax(0, 1fr); gap: 1.25rem; align
 #amounts { --plot-height: 6.5rem; }
 #brush { cursor: crosshair; touch-action: pan-y; user-select: none; }
 #gaps { cursor: crosshair; }
-#statement { width: min(70rem, 100vw - 1rem); max-width: none; }
+#statement { width: min(76rem, 100vw - 1rem); max-width: none; }
 :root:has(:modal) { overflow: hidden; }
 #seasons { --column-gap: 0.7%; }
 

@@ -1,3 +1,8 @@
 .top { display: flex; align-items: start; justify-content: space-between; gap: 1rem; }
 h2 { margin: 0; font: 700 1.9rem var(--font-heading); }
 .loss { font-weight: 700; color: var(--lost); }
+
+/* Between the cards and the full table, as on a phone that's on its side, the cells close up. */
+@media (48rem < width < 77rem) {
+  .lines :global(:is(th, td)) { padding-inline: 0.25rem; font-size: 0.8rem; white-space: normal; }
+}

@@ -13,6 +13,7 @@ import ./summary { Summary }
 data Line {
   id: Int,
   day: Date,
+  destination: Text,
   method: Text,
   amount: Int,
   rate: Text,
@@ -28,6 +29,7 @@ Line is fields.Fields
 
 const columns: List<data_table.Column> = [
   column("day", "Day"),
+  column("destination", "Destination"),
   column("method", "Method"),
   column("amount", "Sent"),
   column("rate", "Offered rate", sortable: false, numeric: true),
@@ -43,6 +45,7 @@ fn line_for(receipt: Receipt) -> Line {
   Line {
     id: receipt.transfer.id,
     day: receipt.transfer.day,
+    destination: receipt.transfer.destination.label,
     method: receipt.transfer.method.label,
     amount: receipt.transfer.amount,
     rate: receipt.rate.label(),
@@ -90,7 +93,7 @@ view Lines(lines: List<Line>) {
     on.query: @query = value,
   )
 
-  <data_table.Table table={@table} label="Transfers">
+  <data_table.Table table={@table} label="Transfers" class="lines in-pane">
     view cell(line, field) {
       match field {
         "day" => "{words.date(line.day)}"

@@ -8,9 +8,9 @@ test "a customer's receipts show how each cost came about" {
   tab = open_tab("/")
   tab.click("Bola Okafor")
   expect tab.texts(css("#statement .figure")) == ["$299.53", "$151.14", "$450.67", "$275.30"]
-  expect tab.texts(css("#statement tbody :is(td, th)"))[..10] == [
-    "Jan 4", "Cash pickup", "$35", "1,377.17 NGN", "1,462.63 NGN", "$5.99", "$2.05", "$8.04",
-    "Mobile wallet", "$5.96",
+  expect tab.texts(css("#statement tbody :is(td, th)"))[..11] == [
+    "Jan 4", "Nigeria", "Cash pickup", "$35", "1,377.17 NGN", "1,462.63 NGN", "$5.99", "$2.05",
+    "$8.04", "Mobile wallet", "$5.96",
   ]
   tab.press("escape")
   expect tab.count(css("#statement")) == 0
@@ -44,9 +44,36 @@ test "a statement has just that customer's selected transfers, as the plain mode
   tab.type(css("#statement select"), "100")
   expect tab.texts(css("#statement .figure")) == model.summary_figures(sent)
   expect tab.texts(css(".received b")) == ["25,047.10 GTQ"]
-  expect tab.texts(css("#statement tbody td:nth-child(n+6)")) == sent.flat_map(it => {
+  expect tab.texts(css("#statement tbody td:nth-child(n+7)")) == sent.flat_map(it => {
     var cells = model.summary_figures([it])
     cells.insert(3, it.cheaper?.label else "None")
     cells
   })
+}
+
+test "each receipt names its destination" {
+  tab = open_tab("/")
+  tab.type("Find a customer", "Rosa Bonilla")
+  wait(1s)
+  tab.click("Rosa Bonilla")
+  tab.type(css("#statement select"), "100")
+  places = tab.texts(css("#statement tbody tr > :nth-child(2)"))
+  expect places.size == 26
+  expect places.count(it => it == "El Salvador") == 23
+  expect places.count(it => it == "Guatemala") == 3
+}
+
+// Naira have the longest rates, El Salvador has the longest name, and large amounts cost the most.
+test "nothing on a receipt is cut off, on a phone either way up or on anything wider" {
+  set_time_limit(3m)
+  tab = test_tabs.open_blank_tab()
+
+  // The text is larger on a touch screen.
+  tab.add_touch_screen()
+  tab.visit("/?to={each("nigeria", "el_salvador")}&amounts=2000-5000")
+  tab.click(css("#customers tbody tr:first-child button"))
+  for width in [320, 390, 667, 769, 812, 835, 844, 932, 1024, 1232, 1366] {
+    tab.resize(width, 800)
+    expect not tab.overflows_horizontally(css("#statement, #statement :is(div, td)"))
+  }
 }
