@@ -3,7 +3,7 @@
 A dashboard for a bank that wants to know whether its overseas payments are fairly priced. It adds each transfer's visible fee to the markup hidden in its exchange rate, for an invented year of 4,265 transfers by 250 customers to eight countries. It runs in the browser with no server, and is written in Stet, whose pages are experimental.
 
 - **Click** destinations and payout methods, or **drag** across the histogram of amounts. The totals, cost curves, habits, customers and losses follow. The slider under the histogram does the same from a keyboard.
-- **Point** at a column for its figures, tap it, or Tab to its chart and use the left and right arrows. A tap's figures stay until the next tap or change of selection. Point at the cost curves, or type an amount, to compare them there.
+- **Point** at a column for its figures, tap it, or Tab to its chart and use the left and right arrows. A tap's figures stay until the next tap or change of selection, and scroll with their column. Point at the cost curves, or type an amount, to compare them there.
 - **Turn off "Count the hidden markup"** to see how the methods compare on fees alone.
 - **Click a customer** for their receipts, each with its destination, its rates and its cheaper alternative.
 - **Choose a day and a destination** to see the amounts at which one method overtakes another, and to price any amount.

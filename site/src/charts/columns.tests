@@ -80,6 +80,18 @@ test "a tapped column's figures stay until the next tap or change of selection" 
   }
 }
 
+test "a tapped bar's figures leave the slider and the button in view" {
+  set_time_limit(120s)
+  tab = open_phone(390)
+
+  // This scrolls the page, which decides whether the figures go above the chart or below it.
+  tab.tap(css(each("#amounts h2", "#curves .finding")))
+  tab.tap(column("#amounts", 10))
+  tip = tab.bounding_box(css("#pinned-tip"))
+  expect not tip.overlaps(tab.bounding_box(css(".thumbs")))
+  expect not tip.overlaps(tab.bounding_box("All amounts"))
+}
+
 test "a finger that drags across the histogram selects amounts, and leaves no figures" {
   set_time_limit(120s)
   tab = open_phone(390)

@@ -49,13 +49,17 @@ task unpin_at_next_selection {
   unpin()
 }
 
+// A tap's tip stays a while, so it keeps this many pixels from its column. That clears the axis and
+// the histogram's slider below, or the button above.
+const tap_gap = 56
+
 // Shows the text beside an element, for as long as that's the pinned one.
 pub view PinnedTip(element_id: Str, text: Str) {
-  if @pinned?.element_id == element_id {
+  if @pinned is some(pin) and pin.element_id == element_id {
     <floating.Panel
       id="pinned-tip"
       anchor={:element(page.id_selector(element_id))}
-      placement={floating.Placement { align: :center }}
+      placement={floating.Placement { align: :center, gap: if pin.cause == :tap { tap_gap } else { 4 } }}
     >
       <div role="tooltip">{text}</div>
     </floating.Panel>
