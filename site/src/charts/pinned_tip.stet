@@ -59,7 +59,10 @@ pub view PinnedTip(element_id: Str, text: Str) {
     <floating.Panel
       id="pinned-tip"
       anchor={:element(page.id_selector(element_id))}
-      placement={floating.Placement { align: :center, gap: if pin.cause == :tap { tap_gap } else { 4 } }}
+      placement={floating.Placement {
+        align: :center,
+        gap: if pin.cause == :tap { tap_gap } else { 4 },
+      }}
     >
       <div role="tooltip">{text}</div>
     </floating.Panel>

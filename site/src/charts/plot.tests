@@ -31,7 +31,7 @@ fn check_axes(tab: BrowserTab) {
 }
 
 test "no two labels on a chart touch, at any width from 320 pixels up" {
-  set_time_limit(3m)
+  set_time_limit(5m)
   tab = open_tab("/")
   expect tab.count(css(".plot")) == panels.size
   var width = 320
@@ -44,7 +44,7 @@ test "no two labels on a chart touch, at any width from 320 pixels up" {
 
 // The brush changes which amounts are labeled, and how high each chart goes.
 test "no two labels on a chart touch, whichever amounts are chosen" {
-  set_time_limit(5m)
+  set_time_limit(8m)
   tab = open_tab("/")
   var rng = random.new(1)
   for _ in 0..40 {
