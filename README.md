@@ -6,7 +6,9 @@ A dashboard for a bank that wants to know whether its overseas payments are fair
 - **Point** at a column for its figures, tap it, or Tab to its chart and use the left and right arrows. A tap's figures stay until the next tap or change of selection, and scroll with their column. Point at the cost curves, or type an amount, to compare them there.
 - **Turn off "Count the hidden markup"** to see how the methods compare on fees alone.
 - **Click a customer** for their receipts, each with its destination, its rates and its cheaper alternative.
-- **Choose a day and a destination** to see the amounts at which one method overtakes another, and to price any amount.
+- **Choose a day and a destination** to see the amounts at which one method overtakes another, and to price any amount. The day has a slider and a date field. A date outside 2026 leaves the day as it was.
+- **Try a fairer price** to see what other fees, markups or a cap would cost the bank, and whom they would help.
+- **Where the filters scroll away,** as on a phone, a line at the foot of the window says what's selected, and has Show all.
 
 These need Node 22.15 or later, and some tests need Chromium.
 
@@ -23,13 +25,31 @@ These need Node 22.15 or later, and some tests need Chromium.
 
 ## The selection in the address
 
-The address holds the destinations, methods and amounts, as in `?to=kenya,mexico&by=cash&amounts=100-499`. Opening it gives that very selection, and no address breaks the page. Nothing else is kept, so the day, the search and the typed amounts start afresh.
+The address holds the destinations, methods and amounts, as in `?to=kenya,mexico&by=cash&amounts=100-499`. Opening it gives that very selection, and no address breaks the page. Nothing else is kept but the trial, so the day, the search and the typed amounts start afresh.
 
 - Destinations are in lower case, with `el_salvador` for El Salvador. Methods are `bank`, `cash` and `wallet`.
-- The parts are written in that order, with their names in alphabetical order. A part is left out if nothing of its kind is chosen, so Show all leaves no query. If every method or every destination is chosen, they're all written, though that narrows nothing. Otherwise the link would open with none of their buttons pressed.
+- The parts are written in that order, with their names in alphabetical order. A part is left out if nothing of its kind is chosen, so Show all leaves no query unless there's a trial. If every method or every destination is chosen, they're all written, though that narrows nothing. Otherwise the link would open with none of their buttons pressed.
 - On reading, a comma may be escaped, and the order and repeats of names don't matter. An unknown name or part is ignored, and a list with no known name narrows nothing. If `to` or `by` comes twice, both count, and if `amounts` does, the first counts.
 - Amounts are two whole numbers from 20 to 5,000, the first no larger than the second. They're widened to the whole bars that hold them. Anything else means all amounts.
 - Changing the selection doesn't scroll, move the focus or add a step to Back. The page's own links keep the selection. Each of those is a step, so Back returns to the selection that it was followed from, and closes any open receipts if that's a different one.
+
+## The trial
+
+"Try a fairer price" reprices the selected transfers, with the same amounts, days and methods. Every other panel keeps the real prices.
+
+- **A fee,** from $0 to $50, replaces that method's fee.
+- **A markup,** from 0% to 10%, makes that method's rate the day's midmarket rate less that share, rounded up to the currency's smallest unit. El Salvador is paid in dollars, so it never has one.
+- **The cap,** from 0% to 25%, applies last. A transfer's limit is that share of its amount, rounded down to a cent. The fee is cut just enough to meet it. If the markup alone is over the limit, the fee is zero and the rate rises by the fewest units that bring it within.
+- Losses are worked out afresh, with each alternative priced by the same trial, cap included. A trial never puts a method on offer.
+- A field takes up to two decimals. A blank one changes nothing, and zero isn't blank. A bad entry says what's allowed, and counts as blank.
+- The trial follows the selection in the address, as in `?to=kenya&cash_fee=2.50&cap=5.00`. Its order is `bank_fee`, `bank_markup`, `cash_fee`, `cash_markup`, `wallet_fee`, `wallet_markup`, `cap`, with two decimals and no blanks. Reading accepts what the fields accept, ignores a bad value, and takes the first of a repeated part.
+- Typing doesn't scroll, move the focus, add a step to Back or rewrite what's typed. Show all keeps the trial, and Clear trial keeps the selection.
+
+These must always hold:
+
+- Under a cap, no transfer costs more than its limit, or more than it would without the cap.
+- On trial too, fee and markup add up to the total. The customers' changes add up to the bank's, to the cent.
+- An empty trial reproduces every real cost and loss.
 
 ## The rules, and what's proved
 
