@@ -4,6 +4,7 @@ import ./rules/audit { Transfer }
 import ./rules/cost { Method, Offer }
 import ./rules/ledger { Ledger }
 import ./rules/market { Board }
+import ./rules/money { Usd }
 
 pub data Priced { transfer: Transfer, fee: Int, markup: Int, lost: Int, cheaper: Method? }
 
@@ -19,12 +20,33 @@ pub fn cost_cents(board: Board, offer: Offer, amount: Int) -> Int {
   offer.fee.units + markup_cents(board, offer, amount)
 }
 
-fn price(books: Ledger, transfer: Transfer) -> Priced {
+// A trial's entries in hundredths, by their names in the address.
+pub type Entries = Map<Text, Int>
+
+// This follows the ticket's words, and raises a rate one unit at a time.
+pub fn on_trial(board: Board, real: Offer, amount: Int, entries: Entries) -> Offer {
+  var offer = real
+  if entries.get("{offer.method.name}_fee") is some(fee) { offer.fee = Usd.units(fee) }
+  if entries.get("{offer.method.name}_markup") is some(markup) {
+    less = if board.destination == :el_salvador { 0 } else { markup }
+    offer.rate.units = board.midmarket.units - board.midmarket.units * less / 10_000
+  }
+
+  cap = entries.get("cap") else return offer
+  limit = amount * cap / 100
+  excess = cost_cents(board, offer, amount) - limit
+  if excess > 0 { offer.fee = Usd.units(max(offer.fee.units - excess, 0)) }
+  while cost_cents(board, offer, amount) > limit { offer.rate.units += 1 }
+  offer
+}
+
+fn price(books: Ledger, transfer: Transfer, entries: Entries) -> Priced {
   board = books.prices.board(transfer.destination, transfer.day) else panic("there are no prices")
-  chosen = board.offers.first_where(it => it.method == transfer.method) else panic("not on offer")
+  offers = board.offers.map(offer => on_trial(board, offer, transfer.amount, entries))
+  chosen = offers.first_where(it => it.method == transfer.method) else panic("not on offer")
   markup = markup_cents(board, chosen, transfer.amount)
   var priced = Priced { transfer, fee: chosen.fee.units, markup, lost: 0, cheaper: none }
-  for offer in board.offers {
+  for offer in offers {
     saving = priced.fee + markup - cost_cents(board, offer, transfer.amount)
     if saving > priced.lost { (priced.lost, priced.cheaper) = (saving, some(offer.method)) }
   }
@@ -32,8 +54,8 @@ fn price(books: Ledger, transfer: Transfer) -> Priced {
   priced
 }
 
-pub fn price_all(books: Ledger) -> List<Priced> {
-  books.receipts.map(receipt => price(books, receipt.transfer))
+pub fn price_all(books: Ledger, entries: Entries = Map()) -> List<Priced> {
+  books.receipts.map(receipt => price(books, receipt.transfer, entries))
 }
 
 pub fn write_cents(cents: Int) -> Text {

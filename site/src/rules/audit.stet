@@ -39,7 +39,19 @@ pub fn audit(transfer: Transfer, prices: Market) -> Receipt? {
       and is_fairly_compared(receipt, board)
   }
 
-  board = try prices.board(transfer.destination, transfer.day)
+  audit_on(try prices.board(transfer.destination, transfer.day), transfer)
+}
+
+// The same, at these prices for the transfer's destination and day, which needn't be the real ones.
+pub fn audit_on(board: market.Board, transfer: Transfer) -> Receipt? {
+  proved require board.destination == transfer.destination and board.day == transfer.day
+  claim (result is not none) == board.offers.any(offer => offer.method == transfer.method)
+  claim if result is some(receipt) {
+    receipt.transfer == transfer
+      and is_priced_by(receipt, board)
+      and is_fairly_compared(receipt, board)
+  }
+
   chosen = try board.offer(transfer.method)
   best = try board.offers.min_by(offer => total_on(board, offer, transfer.amount))
   paid = chosen.cost(transfer.amount, board.midmarket)
@@ -55,7 +67,7 @@ fn total_on(board: market.Board, offer: Offer, amount: Amount) -> Usd {
 }
 
 // The receipt has the rate and the cost of the method that the sender chose.
-spec fn is_priced_by(receipt: Receipt, board: market.Board) -> Bool {
+pub spec fn is_priced_by(receipt: Receipt, board: market.Board) -> Bool {
   receipt.midmarket == board.midmarket and any offer in board.offers {
     offer.method == receipt.transfer.method
       and offer.rate == receipt.rate
@@ -65,7 +77,7 @@ spec fn is_priced_by(receipt: Receipt, board: market.Board) -> Bool {
 
 // The alternative was on the board, it would have saved just what was lost, and nothing on the
 // board would have saved more.
-spec fn is_fairly_compared(receipt: Receipt, board: market.Board) -> Bool {
+pub spec fn is_fairly_compared(receipt: Receipt, board: market.Board) -> Bool {
   amount = receipt.transfer.amount
   least = receipt.cost.total - receipt.lost
   was_available = receipt.cheaper is none or any offer in board.offers {

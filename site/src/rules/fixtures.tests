@@ -4,6 +4,7 @@ import ./audit { Receipt, Transfer }
 import ./cost { Method }
 import ./market { Board, Destination, Market }
 import ./money { Amount }
+import ./trial { Field, Trial }
 
 pub const march_31 = Date { year: 2026, month: 3, day: 31 }
 pub const april_1 = Date { year: 2026, month: 4, day: 1 }
@@ -38,4 +39,11 @@ pub fn sent(
 ) -> Receipt {
   transfer = Transfer { id: 0, customer_id, day, destination, method, amount }
   audit.audit(transfer, small_market()) else panic("that method wasn't on offer")
+}
+
+pub fn trial_of(entries: [(Field, Str)]) -> Trial {
+  var trial = Trial()
+  for (field, typed) in entries { trial.enter(field, typed) }
+
+  trial
 }
