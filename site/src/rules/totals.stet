@@ -29,7 +29,7 @@ fn Totals.plus(self, receipt: Receipt) -> Totals {
   }
 }
 
-spec fn adds_up(sum: Totals, receipts: [Receipt]) -> Bool {
+pub spec fn adds_up(sum: Totals, receipts: [Receipt]) -> Bool {
   opaque
   sum.count == receipts.size
     and sum.sent.units == receipts.sum(it => 100 * it.transfer.amount)
