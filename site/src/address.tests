@@ -125,3 +125,11 @@ test "a reload keeps nothing but the selection" {
   tab.reload()
   expect tab.screen() == fresh
 }
+
+test "choosing and Show all keep the trial that the address has" {
+  tab = open_tab("/?cap=3&cash_fee=2.5&bank_fee=51")
+  tab.click("Kenya")
+  expect tab.address() == "/?to=kenya&cash_fee=2.50&cap=3.00"
+  tab.click("Show all")
+  expect tab.address() == "/?cash_fee=2.50&cap=3.00" and tab.is_disabled("Show all")
+}

@@ -7,23 +7,28 @@ import ./rules/link
 import ./rules/market { Destination }
 import ./rules/selection { Selection, toggle }
 import ./rules/totals
+import ./rules/trial { Trial }
 import ./sample/records
 
 pub live books = records.invent_ledger()
 
-// The address is the only place where the selection is kept, so the two can't disagree.
+// The address is the only place where these are kept, so they can't disagree with it.
 pub live chosen = link.selection_at(router.url)
+pub live trial = link.trial_at(router.url)
 
 pub live receipts = @chosen.pick(@books.receipts)
 pub live overall = totals.total(@receipts)
 pub live amount_scale = Logarithmic { low: @chosen.amounts.low(), high: @chosen.amounts.high() }
 
 // Replacing the address doesn't scroll, move the focus or add a step to Back.
-fn select(next: Selection) {
-  if next == @chosen { return }
-  to = Href.on_this_site("/{link.query_for(next)}") else panic("a query has only plain characters")
+fn replace_query(query: Str) {
+  to = Href.on_this_site("/{query}") else panic("a query has only plain characters")
   fragment = router.fragment()
   if fragment.is_empty() { router.replace(to) } else { router.replace("{to}#{fragment}") }
+}
+
+fn select(next: Selection) {
+  if next != @chosen { replace_query(link.query_for(next, @trial)) }
 }
 
 pub fn toggle_destination(destination: Destination) {

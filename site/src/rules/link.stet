@@ -1,14 +1,16 @@
-// A selection as the query of an address, such as ?to=kenya,mexico&by=cash&amounts=100-499.
+// A selection and a trial as the query of an address, such as ?to=kenya,mexico&by=cash&cap=3.00.
 import web
 import ./bands { Span, all_amounts, band_of }
 import ./cost { Method }
 import ./market { Destination }
 import ./money { Amount }
 import ./selection { Selection }
+import ./trial { Field, Trial }
 
-// This is empty if nothing is chosen. No name or number in it needs escaping.
-pub fn query_for(chosen: Selection) -> Text {
-  parts = write_parts(chosen).filter(it => it.1 != "").map(((name, value)) => "{name}={value}")
+// This is empty if nothing is chosen or tried. No name or number in it needs escaping.
+pub fn query_for(chosen: Selection, trial: Trial) -> Text {
+  pairs = write_parts(chosen) + Field.all.map(field => ("{field.name}", trial.written(field)))
+  parts = pairs.filter(it => it.1 != "").map(((name, value)) => "{name}={value}")
   if parts.is_empty() { "" } else { "?{parts.join("&")}" }
 }
 
@@ -16,6 +18,20 @@ pub fn selection_at(address: Str) -> Selection {
   claim never panics
 
   read_parts(web.query_pairs(address))
+}
+
+// Of a repeated part, only the first counts, even if it's a bad one.
+pub fn trial_at(address: Str) -> Trial {
+  claim never panics
+
+  parts = web.query_pairs(address)
+  var trial = Trial()
+  for field in Field.all {
+    (_, text) = parts.first_where(it => it.0 == field.name) else continue
+    trial.enter(field, text)
+  }
+
+  trial
 }
 
 // A part is empty if nothing of its kind is chosen.
