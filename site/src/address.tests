@@ -37,7 +37,7 @@ test "every link on the page keeps the selection" {
     expect tab.address().starts_with("/?to=india#")
   }
 
-  expect tab.count(css("a")) == 4
+  expect tab.count(css("a")) == 5
 }
 
 test "what's unknown in an address is ignored, and its amounts are widened" {

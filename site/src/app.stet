@@ -5,6 +5,7 @@ import ./views/amounts { Amounts, cancel_drag }
 import ./views/cheapest { Cheapest }
 import ./views/curves { Curves }
 import ./views/customers { Customers }
+import ./views/fairer { FairerPrice }
 import ./views/filters { Filters }
 import ./views/habits { Rhythms, Seasons }
 import ./views/losses { LossesByChoice, LossesByDestination }
@@ -29,6 +30,7 @@ view Page() {
       if not dashboard.receipts.is_empty() {
         <div class="pair"><LossesByChoice/><LossesByDestination/></div>
       }
+      <FairerPrice/>
       <Notes/>
     </main>
     <Tooltips popup_class="hover-tip"/>
@@ -45,7 +47,8 @@ view Masthead() {
       " between the bank’s exchange rate and the neutral midmarket one. Add them up to see "
       <a href="#customers">"who pays the most"</a> ", "
       <a href="#cheapest">"which method is cheapest"</a> " and "
-      <a href="#choice-losses">"what the dearer ones lost"</a> "."
+      <a href="#choice-losses">"what the dearer ones lost"</a> ". Then "
+      <a href="#trial">"try a fairer price"</a> "."
     </p>
   </header>
 }

@@ -46,3 +46,7 @@ pub fn toggle_method(method: Method) {
 pub fn choose_amounts(amounts: Span) { select(Selection { ..@chosen, amounts }) }
 
 pub fn show_everything() { select(Selection {}) }
+
+pub fn choose_trial(next: Trial) {
+  if next != @trial { replace_query(link.query_for(@chosen, next)) }
+}
