@@ -118,6 +118,21 @@ pub fn rank_losses<K: Key + Owned + Copy>(sums: Map<K, Totals>) -> List<(K, Tota
   groups.filter(((_, sum)) => sum.lost > 0).sorted_by(((_, sum)) => -sum.lost)
 }
 
+// This is from the UN's Sustainable Development Goal 10.c.
+pub const target_percent = 3
+
+// A transfer that costs just the target isn't over it.
+pub fn count_over_target(receipts: [Receipt], with_markup: Bool = true) -> Int {
+  claim if with_markup {
+    result == receipts.count(it => 100 * it.cost.total.units > 3 * Usd(it.transfer.amount).units)
+  }
+
+  receipts.count(it => {
+    paid = if with_markup { it.cost.total } else { it.cost.fee }
+    paid.units > target_percent * it.transfer.amount
+  })
+}
+
 // A part of the cost as a percentage of what was sent, so large transfers weigh more than small.
 pub fn Totals.percent(self, part: Usd) -> F64 {
   if @sent == 0 { 0.0 } else { 100.0 * F64(part) / F64(@sent) }

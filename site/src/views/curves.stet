@@ -6,12 +6,9 @@ import ../dashboard
 import ../rules/audit { Receipt }
 import ../rules/cost { Method }
 import ../rules/percentages { percent_of }
-import ../rules/totals { Totals, total_by }
+import ../rules/totals { Totals, count_over_target, target_percent, total_by }
 import ../words { dollars, percent, transfers }
 import ./parts { MethodName, Panel }
-
-// This is from the UN's Sustainable Development Goal 10.c.
-const target_percent = 3
 
 var counts_markup = true
 var pointed_at = 200
@@ -25,7 +22,7 @@ live axes = Axes {
 
 live probe = @pointed_at.clamp(@axes.across.low, @axes.across.high)
 live heights = dashboard.receipts.map(receipt => paid_percent(receipt, @counts_markup))
-live over_target = @heights.count(height => height > F64(target_percent))
+live over_target = count_over_target(dashboard.receipts, with_markup: @counts_markup)
 live off_chart = @heights.count(height => @axes.up.at(height) > 100.0)
 
 fn paid_percent(receipt: Receipt, with_markup: Bool) -> F64 {

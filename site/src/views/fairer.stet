@@ -1,9 +1,15 @@
 // What the selected transfers would have cost at other prices. No other panel reads the trial.
+import fields
+import extra/data_table { column }
 import ../dashboard
+import ../rules/audit { Receipt }
+import ../rules/ledger { Habit }
 import ../rules/money { Usd }
 import ../rules/outcome { try_out }
-import ../words { usd }
-import ./parts { Panel }
+import ../rules/percentages { percent_of }
+import ../rules/totals { Totals, count_over_target, target_percent }
+import ../words { percent, usd }
+import ./parts { CostBar, CostKey, Panel }
 import ./trial_fields { TrialFields }
 
 live outcome = try_out(dashboard.trial, dashboard.receipts, dashboard.books.prices)
@@ -27,5 +33,71 @@ pub view FairerPrice() {
         {headline(@outcome.bank_gain())}
       }
     </p>
+    if not dashboard.receipts.is_empty() {
+      <div class="sides"><Figures/><Habits/></div>
+    }
   </Panel>
+}
+
+data Figure { label: Text, charged: Text, on_trial: Text }
+
+Figure is fields.Fields
+
+const columns: List<data_table.Column> = [
+  column("label", "Figure", sortable: false),
+  column("charged", "As charged", sortable: false, numeric: true),
+  column("on_trial", "On trial", sortable: false, numeric: true),
+]
+
+fn in_dollars(label: Str, part: fn(Totals) -> Usd) -> Figure {
+  Figure { label, charged: usd(part(@outcome.charged)), on_trial: usd(part(@outcome.on_trial)) }
+}
+
+fn share_over_target(receipts: [Receipt]) -> Text {
+  percent(percent_of(count_over_target(receipts), receipts.size))
+}
+
+view Figures() {
+  live figures: List<Figure> = [
+    in_dollars("Fees", sum => sum.cost.fee),
+    in_dollars("Markup", sum => sum.cost.markup),
+    in_dollars("Total cost", sum => sum.cost.total),
+    in_dollars("Lost to dearer methods", sum => sum.lost),
+    Figure {
+      label: "Transfers over {target_percent}%",
+      charged: share_over_target(dashboard.receipts),
+      on_trial: share_over_target(@outcome.receipts),
+    },
+  ]
+  live table = data_table.table(@figures, figure => figure.label, columns)
+
+  <data_table.Table table={@table} label="As charged and on trial" class="figures" cards={false}/>
+}
+
+view Habits() {
+  live charged = dashboard.books.total_by_habit(dashboard.receipts)
+  live tried = dashboard.books.total_by_habit(@outcome.receipts)
+  live highest = (@charged.values() + @tried.values()).map(sum => sum.cost_percent()).max() else 0.0
+
+  <div class="habits">
+    <p class="keys">"Each habit’s cost, as a share of what it sent" <CostKey/></p>
+    <ul>
+      for habit in Habit.all {
+        before = @charged.get(habit) else continue
+        <li>
+          <h3>{habit.label}</h3>
+          <HabitBar label="As charged" sum={before} full={@highest}/>
+          <HabitBar label="On trial" sum={@tried[habit]} full={@highest}/>
+        </li>
+      }
+    </ul>
+  </div>
+}
+
+view HabitBar(label: Str, sum: Totals, full: F64) {
+  <div class="paired">
+    <span>{label}</span>
+    <CostBar sum={sum} full={full}/>
+    <b>{percent(sum.rounded_cost_percent())}</b>
+  </div>
 }

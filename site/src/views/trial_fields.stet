@@ -35,6 +35,11 @@ fn allowed_in(field: Field) -> Text {
 }
 
 pub view TrialFields() {
+  <p class="hint">
+    "A blank field changes nothing. The cap limits each transfer’s cost to a share of its amount, "
+    "by cutting the fee first and then the markup. El Salvador is paid in dollars, so it never has "
+    "a markup."
+  </p>
   <div class="fields">
     for method in Method.all {
       <fieldset>
@@ -51,11 +56,6 @@ pub view TrialFields() {
       </button>
     </fieldset>
   </div>
-  <p class="hint">
-    "A blank field changes nothing. The cap limits each transfer’s cost to a share of its amount, "
-    "by cutting the fee first and then the markup. El Salvador is paid in dollars, so it never has "
-    "a markup."
-  </p>
 }
 
 view Input(field: Field, label: Str) {
@@ -63,9 +63,9 @@ view Input(field: Field, label: Str) {
   live is_bad = not @text.is_blank() and field.read(@text) is none
 
   <label>
-    {label}
+    <small>{label}</small>
     <span class="input">
-      if field.is_dollars { "$" }
+      if field.is_dollars { <span>"$"</span> }
       <input
         inputmode="decimal"
         autocomplete="off"
@@ -75,7 +75,7 @@ view Input(field: Field, label: Str) {
         value={@text}
         on.input={enter(field, value)}
       />
-      if not field.is_dollars { "%" }
+      if not field.is_dollars { <span>"%"</span> }
     </span>
   </label>
   if @is_bad {
