@@ -42,7 +42,7 @@ test "whatever is selected in between, Show all brings the page back as it was s
   tab.type("Find a customer", "or")
   test_tabs.wait(1s)
   tab.click(css("#customers th button", text: "Lost"))
-  tab.type("Rows per page", "25")
+  tab.type(css("#customers label select:has([value='100'])"), "25")
   tab.type("Day", "100")
   tab.click(css("#strip-vietnam"))
   tab.type("Dollars to send", "750")

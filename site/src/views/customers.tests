@@ -18,7 +18,7 @@ test "customers are ranked by the share that they paid, or by any other column" 
 
 test "a new selection goes back to the top of the ranking" {
   tab = open_tab("/")
-  tab.click("Next page")
+  tab.click(css("#customers [aria-label='Next page']"))
   tab.click("Guatemala")
   expect top_row(tab)[0] == "Carlos Morales"
 }
@@ -41,10 +41,10 @@ test "every row of the ranking, and its place, agrees with the plain model" {
 
   ranking.sort_by(((share, _)) => -share)
   tab = open_tab("/")
-  tab.type("Rows per page", "100")
+  tab.type(css("#customers label select:has([value='100'])"), "100")
   var shown = List<Text>()
   for page in 1..=3 {
-    tab.click("Page {page}")
+    tab.click(css("#customers [aria-label='Page {page}']"))
     shown += tab.texts(css("#customers tbody tr"))
   }
 

@@ -9,6 +9,7 @@ import ../rules/outcome { try_out }
 import ../rules/percentages { percent_of }
 import ../rules/totals { Totals, count_over_target, target_percent }
 import ../words { percent, usd }
+import ./bills { Bills }
 import ./parts { CostBar, CostKey, Panel }
 import ./trial_fields { TrialFields }
 
@@ -35,6 +36,7 @@ pub view FairerPrice() {
     </p>
     if not dashboard.receipts.is_empty() {
       <div class="sides"><Figures/><Habits/></div>
+      <Bills outcome={@outcome}/>
     }
   </Panel>
 }
