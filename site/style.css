@@ -84,6 +84,12 @@ main { display: grid; grid-template-columns: minmax(0, 1fr); gap: 1.25rem; align
 .choice:hover { background: var(--grid); }
 .choice[aria-pressed="true"] { background: var(--panel); box-shadow: inset 0 0 0 1.5px var(--foreground); }
 
+/* The line that names the selection mustn't cover the end of the page, or what Tab reaches. */
+@media (width < 60rem) {
+  .page { padding-bottom: 5.5rem; }
+  :root:has(#selection-line) { scroll-padding-bottom: 5.5rem; }
+}
+
 @media (width >= 60rem) {
   .page { grid-template-columns: 16.5rem minmax(0, 1fr); }
 }

@@ -6,7 +6,7 @@ import ./views/cheapest { Cheapest }
 import ./views/curves { Curves }
 import ./views/customers { Customers }
 import ./views/fairer { FairerPrice }
-import ./views/filters { Filters }
+import ./views/filters { Filters, SelectionLine }
 import ./views/habits { Rhythms, Seasons }
 import ./views/losses { LossesByChoice, LossesByDestination }
 import ./views/notes { Notes }
@@ -16,6 +16,7 @@ view Page() {
   <div class="page" on.keydown.escape={cancel_drag()}>
     <Masthead/>
     <Filters/>
+    <SelectionLine/>
     <main>
       <Summary sum={dashboard.overall}/>
       <Amounts/>

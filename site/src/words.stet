@@ -1,8 +1,11 @@
-// How the page writes numbers and dates.
+// How the page writes numbers, dates and selections.
 import time { Date }
-import ./rules/bands { Span }
+import ./rules/bands { Span, all_amounts }
+import ./rules/cost { Method }
+import ./rules/market { Destination }
 import ./rules/money { Usd }
 import ./rules/percentages { Percent }
+import ./rules/selection { Selection }
 
 pub const month_names: List<Text> = [
   "Jan", "Feb", "Mar", "Apr", "May", "Jun", "Jul", "Aug", "Sep", "Oct", "Nov", "Dec",
@@ -25,6 +28,35 @@ pub fn transfers(count: Int) -> Text {
 }
 
 pub fn date(day: Date) -> Text { "{month_names[day.month - 1]} {day.day}" }
+
+// This leaves out each kind of choice that wasn't made.
+pub fn selection(chosen: Selection) -> Text {
+  methods = chosen.methods.map(method => "{method.noun}")
+  [
+    destinations(chosen.destinations),
+    if methods.size == Method.all.size { "all methods" } else { methods.join(", ") },
+    if chosen.amounts == all_amounts { "" } else { range(chosen.amounts) },
+  ]
+    .filter(part => not part.is_empty())
+    .join(" · ")
+}
+
+// Naming whichever are fewer, the chosen or the rest, keeps this short.
+fn destinations(chosen: [Destination]) -> Text {
+  others = Destination.all.filter(it => not chosen.has(it))
+  if others.is_empty() { return "All destinations" }
+  if others.size < chosen.size { "All but {labels(others)}" } else { labels(chosen) }
+}
+
+fn labels(places: [Destination]) -> Text { places.map(it => "{it.label}").sorted().join(", ") }
+
+expect selection(Selection { methods: [:bank, :wallet] }) == "bank deposit, mobile wallet"
+
+expect selection(Selection { destinations: Destination.all[..5] })
+  == "All but Kenya, Nigeria, Vietnam"
+
+expect selection(Selection { destinations: Destination.all, methods: Method.all })
+  == "All destinations · all methods"
 
 expect usd(1234.05) == "$1,234.05"
 expect usd(-0.50) == "−$0.50"

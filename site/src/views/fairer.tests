@@ -1,4 +1,5 @@
 import test_tabs { BrowserTab, css, open_tab }
+import ../rules/trial { Field }
 
 with test_tabs
 
@@ -89,4 +90,26 @@ test "a pair of bars shares one scale, whichever is the longer" {
   tab.click("Cash pickup")
   tab.click("Mobile wallet")
   expect tab.count(css("#trial :is(.figures, .paired)")) == 0
+}
+
+test "on a phone, nothing in the panel is cut off, even at the dearest prices" {
+  set_time_limit(3m)
+  dearest = ["bank", "cash", "wallet"].map(method => "{method}_fee=50&{method}_markup=10")
+  tab = open_tab(each("/?to=kenya,mexico&by=cash&amounts=100-499&cap=3", "/?{dearest.join("&")}"))
+  for width in [390, 320] {
+    tab.resize(width, 700)
+    expect not tab.overflows_horizontally(css("html"))
+
+    // A table has a box of its own, in which it could scroll sideways.
+    for part in ["#trial", ".figures", "#bills > :has(table)"] {
+      expect not tab.overflows_horizontally(css(part))
+    }
+
+    panel = tab.bounding_box(css("#trial"))
+    for box in tab.bounding_boxes(css("#trial :is(input, select, button, tbody td, b, p)")) {
+      expect box.x >= panel.x and box.x + box.width <= panel.x + panel.width
+    }
+
+    for field in Field.all { expect not tab.overflows_horizontally(field.label) }
+  }
 }

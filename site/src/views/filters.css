@@ -8,6 +8,27 @@ h2 { grid-column: 1 / -1; margin: 0.2rem 0; font: 700 0.72rem var(--font-sans); 
 .choices:has([aria-pressed="true"]) [aria-pressed="false"] { color: var(--muted-foreground); }
 .choices:has([aria-pressed="true"]) [aria-pressed="false"] :global(.bar) { opacity: 0.35; }
 
+/* It takes no room in the page, so nothing moves under a finger when it comes or goes. */
+#selection-line {
+  position: fixed;
+  z-index: 10;
+  inset: auto 0 0;
+  display: flex;
+  align-items: center;
+  justify-content: space-between;
+  gap: 0.75rem;
+  padding: 0.45rem 0.75rem;
+  border-top: 1px solid var(--border);
+  background: var(--panel);
+  box-shadow: 0 -2px 8px rgb(0 0 0 / 0.12);
+}
+#selection-line p { margin: 0; font-size: 0.82rem; font-weight: 600; line-height: 1.25; }
+#selection-line p::first-letter { text-transform: uppercase; }
+#selection-line button { flex: none; }
+
+@media print { #selection-line { display: none; } }
+
 @media (width >= 60rem) {
+  #selection-line { display: none; }
   aside { position: sticky; top: 0.5rem; align-self: start; max-height: calc(100dvh - 1rem); padding: 3px; overflow-y: auto; }
 }

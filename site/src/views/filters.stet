@@ -72,6 +72,16 @@ pub view Filters() {
   </aside>
 }
 
+// This shows only in a window that's too narrow for the filters to stay in view.
+pub view SelectionLine() {
+  if dashboard.chosen != Selection {} {
+    <section id="selection-line" aria-label="Selection">
+      <p>{words.selection(dashboard.chosen)}</p>
+      <button class="small" on.click={dashboard.show_everything()}>"Show all"</button>
+    </section>
+  }
+}
+
 view Choice(label: Str, sum: Totals, is_chosen: Bool, on.toggle, children: view()) {
   live figure = if sum.count == 0 { "none" } else { words.percent(sum.rounded_cost_percent()) }
 

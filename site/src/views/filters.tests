@@ -53,3 +53,45 @@ test "each list follows the brush and the other list" {
     expect tab.attribute(method.label, "aria-description") == model.write_cost_percent(own)
   }
 }
+
+test "on a phone, a line at the foot of the window names the selection, and has Show all" {
+  set_time_limit(120s)
+  width = each(390, 320)
+  tab = open_tab("/?to=kenya,mexico&by=cash&amounts=100-499&cap=3")
+  line = css("#selection-line")
+  expect not tab.is_visible(line)
+
+  tab.resize(width, 700)
+  tab.click("try a fairer price")
+  test_tabs.wait(1s)
+  expect tab.texts(css("#selection-line p")) == ["Kenya, Mexico · cash pickup · $100 to $499"]
+  box = tab.bounding_box(line)
+  expect box.x == 0.0 and box.width <= F64(width) and not tab.overflows_horizontally(line)
+  expect box.y > 640.0 and (box.y + box.height).round() == 700.0
+
+  tab.click(css("#selection-line button", text: "Show all"))
+  expect tab.address() == "/?cap=3.00#trial" and not tab.is_visible(line)
+}
+
+test "the line moves nothing, and at its longest covers neither the focus nor the page's end" {
+  set_time_limit(120s)
+  tab = open_tab("/")
+  tab.resize(320, 700)
+  before = tab.bounding_box("Nigeria")
+  tab.click("Nigeria")
+  expect tab.is_visible(css("#selection-line")) and tab.bounding_box("Nigeria") == before
+
+  tab.visit("/?to=el_salvador,guatemala,philippines,vietnam&by=bank,wallet&amounts=1000-3999")
+  line = tab.bounding_box(css("#selection-line"))
+  tab.focus("Dollars to send")
+  while not tab.is_focused("Cap") {
+    tab.press("tab")
+    test_tabs.wait(1s)
+    expect not tab.bounding_box(css(":focus")).overlaps(line)
+  }
+
+  tab.scroll_by(css("#trial h2"), 0.0, 10_000.0)
+  test_tabs.wait(1s)
+  notes = tab.bounding_box(css("main > footer"))
+  expect notes.y + notes.height <= line.y
+}
