@@ -1,5 +1,6 @@
-.day { display: grid; grid-template-columns: 8.2rem 1fr; align-items: center; width: min(25rem, 100%); }
+.day { display: grid; grid-template-columns: 8.2rem 1fr 9.5rem; align-items: center; gap: 0.2rem 0.5rem; width: min(35rem, 100%); }
 .day input { width: 100%; min-width: 0; }
+.day small { grid-column: 1 / -1; text-align: end; }
 .strips { display: grid; gap: 1px; margin: 0.6rem -0.5rem 0; }
 .strip { display: grid; grid-template-columns: 7.5rem 1fr; align-items: center; padding: 0.3rem 0.5rem; border-radius: 6px; }
 .track { position: relative; height: 1.6rem; border-radius: 4px; overflow: hidden; }
@@ -24,4 +25,8 @@ h3 { margin: 1rem 0 0.4rem; padding-top: 1rem; border-top: 1px solid var(--borde
 @container (width < 8.6rem) { .segment span { opacity: 0; } }
 @container (width < 2.6rem) { .segment b { opacity: 0; } }
 
-@media (width < 34rem) { .strip { grid-template-columns: 1fr; } }
+@media (width < 34rem) {
+  .strip { grid-template-columns: 1fr; }
+  .day { grid-template-columns: 8.2rem 1fr; }
+  .day [type="date"] { grid-column: 1 / -1; }
+}

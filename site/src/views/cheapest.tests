@@ -45,3 +45,52 @@ test "a strip and the marked crossings stop at both ends of the brush" {
     == "Cash pickup is cheapest from $150 to $499"
   expect tab.texts(css(".crossing")) == ["$298"]
 }
+
+test "the day can be entered as a date, and the slider and the field follow each other" {
+  tab = open_tab("/")
+  expect tab.value("Date") == "2026-12-31"
+  tab.click(css("#strip-vietnam"))
+  tab.type("Dollars to send", "200")
+  cheapest = css(".quote:has(.success) :is(h4, dd.sum)")
+
+  tab.type("Date", "2026-09-30")
+  expect tab.value("Day") == "272" and tab.count(css(".quote.by-wallet dd")) == 0
+  expect tab.texts(cheapest) == ["Cash pickup", "$9.20"]
+  tab.type("Date", "2026-10-01")
+  expect tab.value("Day") == "273" and tab.texts(cheapest) == ["Mobile wallet", "$8.71"]
+
+  tab.type("Day", "0")
+  expect tab.value("Date") == "2026-01-01"
+}
+
+test "a date outside 2026, or none, leaves the day as it was" {
+  tab = open_tab("/")
+  tab.type("Date", "2026-09-30")
+  for date in ["2025-12-31", "2027-01-01", "", "2027-09-30"] {
+    tab.type("Date", date)
+    expect tab.value("Day") == "272" and tab.is_visible("Prices on Sep 30")
+    expect tab.value("Date") == date and tab.is_visible("Enter a date in 2026.") == (date != "")
+  }
+
+  tab.type("Date", "0202-10-01")
+  expect tab.value("Day") == "272"
+
+  tab.type("Day", "364")
+  expect tab.value("Date") == "2026-12-31" and not tab.is_visible("Enter a date in 2026.")
+}
+
+test "a month and a day are enough, and a later date outside 2026 doesn't undo them" {
+  set_time_limit(120s)
+  tab = open_tab("/")
+  tab.resize(320, 700)
+
+  // Measuring moves this test to Chromium, whose field has a part for the month, day and year.
+  expect not tab.overflows_horizontally(css("#cheapest"))
+  tab.focus("Date")
+  for key in "0930".chars { tab.press("{key}") }
+  expect tab.value("Date") == "2026-09-30" and tab.value("Day") == "272"
+
+  tab.focus("Day")
+  tab.type("Date", "2025-03-01")
+  expect tab.value("Day") == "272"
+}
