@@ -10,6 +10,10 @@ import ../rules/totals { Totals, count_over_target, target_percent, total_by }
 import ../words { dollars, percent, transfers }
 import ./parts { MethodName, Panel }
 
+// One destination's dots lie right along their curves, so they're drawn bold, and the curves thin.
+// More than this many, which is more than any destination has, would then run together.
+const most_bold_dots = 1500
+
 var counts_markup = true
 var pointed_at = 200
 
@@ -102,7 +106,11 @@ view Chart() {
   >
     <Drawing>
       for method in Method.all {
-        <path class="dots by-{method.name}" d={@axes.dots(points(method))}/>
+        <path
+          class="dots by-{method.name}"
+          class.bold={dashboard.receipts.size <= most_bold_dots}
+          d={@axes.dots(points(method))}
+        />
       }
       for method in Method.all {
         sum = @sums.get(method) else continue

@@ -1,4 +1,5 @@
 import test_tabs { BrowserTab, css, open_tab }
+import ../rules/market { Destination }
 
 with test_tabs
 
@@ -98,4 +99,15 @@ test "the curves aren't said to count the markup once it's turned off" {
   expect tab.has_text(css("#curves .heading"), "average fee and markup to each amount")
   tab.click("Count the hidden markup")
   expect tab.has_text(css("#curves .heading"), "average fee to each amount")
+}
+
+test "each destination by itself has bold dots, and the whole year has fine ones" {
+  set_time_limit(120s)
+  tab = open_tab("/")
+  for destination in Destination.all {
+    expect tab.count(css("#curves .dots.bold")) == 0
+    tab.click(destination.label)
+    expect tab.count(css("#curves .dots.bold")) == 3
+    tab.click("Show all")
+  }
 }
