@@ -10,7 +10,11 @@ import ./trial { Trial }
 pub data Bill { charged: Usd = 0, on_trial: Usd = 0 }
 
 // This is negative for a saving.
-pub fn Bill.change(self) -> Usd { @on_trial - @charged }
+pub fn Bill.change(self) -> Usd {
+  claim @charged + result == @on_trial
+
+  @on_trial - @charged
+}
 
 pub type Outcome {
   // The receipts on trial.
@@ -20,6 +24,8 @@ pub type Outcome {
   // These are by the customer's id.
   pub readonly bills: Map<Int, Bill>,
 }
+  // The customers' changes add up to the bank's, to the cent.
+  claim net_cents(@bills) == @on_trial.cost.total.units - @charged.cost.total.units
 
 // The receipts have to be from these prices.
 pub fn try_out(trial: Trial, real: [Receipt], prices: Market) -> Outcome {
@@ -30,10 +36,6 @@ pub fn try_out(trial: Trial, real: [Receipt], prices: Market) -> Outcome {
 
   claim totals.adds_up(result.charged, real) and totals.adds_up(result.on_trial, result.receipts)
   claim are_bills_for(result.bills, real, result.receipts)
-
-  // The customers' changes add up to the bank's, to the cent.
-  claim result.bills.values().sum(bill => bill.on_trial.units - bill.charged.units)
-    == result.on_trial.cost.total.units - result.charged.cost.total.units
 
   tried = real.map(it => reprice(it.transfer, prices, trial) else panic("it was once on offer"))
   Outcome {
@@ -46,15 +48,20 @@ pub fn try_out(trial: Trial, real: [Receipt], prices: Market) -> Outcome {
 
 fn bills_for(real: [Receipt], tried: [Receipt]) -> Map<Int, Bill> {
   claim are_bills_for(result, real, tried)
-  claim result.values().sum(bill => bill.on_trial.units - bill.charged.units)
-    == tried.sum(it => it.cost.total.units) - real.sum(it => it.cost.total.units)
+  claim net_cents(result) == cents_paid(tried) - cents_paid(real)
 
   var bills = Map<Int, Bill>()
-  for it in real {
+  for at, it in real {
+    invariant are_bills_for(bills, real[..at], tried[..0])
+    invariant net_cents(bills) == -cents_paid(real[..at])
+
     bills.get_or_insert(it.transfer.customer_id, Bill {}).charged += it.cost.total
   }
 
-  for it in tried {
+  for at, it in tried {
+    invariant are_bills_for(bills, real, tried[..at])
+    invariant net_cents(bills) == cents_paid(tried[..at]) - cents_paid(real)
+
     bills.get_or_insert(it.transfer.customer_id, Bill {}).on_trial += it.cost.total
   }
 
@@ -70,6 +77,12 @@ spec fn are_bills_for(bills: Map<Int, Bill>, real: [Receipt], tried: [Receipt]) 
   }
 }
 
+spec fn net_cents(bills: Map<Int, Bill>) -> Int {
+  bills.values().sum(bill => bill.on_trial.units - bill.charged.units)
+}
+
+spec fn cents_paid(receipts: [Receipt]) -> Int { receipts.sum(it => it.cost.total.units) }
+
 spec fn sent_by(id: Int, receipts: [Receipt]) -> Bool {
   any it in receipts { it.transfer.customer_id == id }
 }
@@ -79,7 +92,11 @@ spec fn cents_paid_by(id: Int, receipts: [Receipt]) -> Int {
 }
 
 // This is negative if the bank gives something up.
-pub fn Outcome.bank_gain(self) -> Usd { @on_trial.cost.total - @charged.cost.total }
+pub fn Outcome.bank_gain(self) -> Usd {
+  claim result.units == net_cents(@bills)
+
+  @on_trial.cost.total - @charged.cost.total
+}
 
 pub data HeadCount { less: Int, more: Int, same: Int }
 

@@ -75,6 +75,13 @@ pub fn offer_on_trial(offer: Offer, amount: Amount, midmarket: Rate, trial: Tria
   proved require offer.rate.currency == midmarket.currency
   claim result.method == offer.method and result.rate.currency == midmarket.currency
 
+  // The cap applies last, and only if there is one.
+  spec before = uncapped(offer, midmarket, trial)
+  claim match trial.get(:cap) {
+    none => result == before
+    some(share) => result == capped(before, amount, midmarket, limit_for(amount, share))
+  }
+
   tried = uncapped(offer, midmarket, trial)
   cap = trial.get(:cap) else return tried
   capped(tried, amount, midmarket, limit_for(amount, cap))
