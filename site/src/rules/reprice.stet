@@ -91,6 +91,7 @@ fn board_on_trial(real: Board, amount: Amount, trial: Trial) -> Board {
   claim (result.destination, result.day) == (real.destination, real.day)
   claim result.midmarket == real.midmarket
   claim result.offers == real.offers.map(it => offer_on_trial(it, amount, real.midmarket, trial))
+  claim if is_empty(trial) { result == real }
 
   var board = Board(real.destination, real.day, real.midmarket.units)
   for offer in real.offers {
@@ -114,6 +115,21 @@ pub fn reprice(transfer: Transfer, prices: Market, trial: Trial) -> Receipt? {
       and is_fairly_compared(receipt, board)
   }
 
+  // The transfer itself costs what its own method's real offer does on trial.
+  claim if result is some(receipt) and posted is some(real) {
+    real.offer(transfer.method) is some(offer)
+      and receipt.cost == offer_on_trial(offer, transfer.amount, real.midmarket, trial)
+        .cost(transfer.amount, real.midmarket)
+  }
+
+  // Under a cap, no transfer costs more than that share of its amount.
+  claim if result is some(receipt) and trial.get(:cap) is some(cap) {
+    100 * receipt.cost.total.units <= transfer.amount * cap.units
+  }
+
+  // An empty trial reproduces the real receipt.
+  claim if is_empty(trial) { result == audit.audit(transfer, prices) }
+
   // The alternative was really on offer, there and then.
   claim if result is some(receipt) and receipt.cheaper is some(method) {
     posted is some(real) and real.offers.any(offer => offer.method == method)
@@ -123,21 +139,23 @@ pub fn reprice(transfer: Transfer, prices: Market, trial: Trial) -> Receipt? {
   audit_on(board_on_trial(real, transfer.amount, trial), transfer)
 }
 
-// Under a cap, no transfer costs more than that share of its amount, or more than it would under a
-// trial that's the same but has no cap.
+spec fn is_empty(trial: Trial) -> Bool {
+  every field: Field { trial.get(field) is none }
+}
+
+// No transfer costs more than it would under a trial that's the same but has no cap.
 pub proof fn cap_only_helps(transfer: Transfer, prices: Market, trial: Trial, no_cap: Trial) {
   require every field: Field {
     no_cap.get(field) == if field == :cap { none } else { trial.get(field) }
   }
 
-  claim if trial.get(:cap) is some(cap) and reprice(transfer, prices, trial) is some(receipt) {
-    100 * receipt.cost.total.units <= transfer.amount * cap.units
-      and reprice(transfer, prices, no_cap) is some(without)
-      and receipt.cost.total <= without.cost.total
+  claim if reprice(transfer, prices, trial) returns some(receipt)
+      and reprice(transfer, prices, no_cap) returns some(without) {
+    receipt.cost.total <= without.cost.total
   }
-}
 
-pub proof fn empty_trial_changes_nothing(transfer: Transfer, prices: Market, trial: Trial) {
-  require every field: Field { trial.get(field) is none }
-  claim reprice(transfer, prices, trial) == audit.audit(transfer, prices)
+  if prices.board(transfer.destination, transfer.day) is some(real)
+      and real.offer(transfer.method) is some(offer) {
+    prove uncapped(offer, real.midmarket, trial) == uncapped(offer, real.midmarket, no_cap)
+  }
 }
