@@ -45,11 +45,11 @@ The address holds the destinations, methods and amounts, as in `?to=kenya,mexico
 - The trial follows the selection in the address, as in `?to=kenya&cash_fee=2.50&cap=5.00`. Its order is `bank_fee`, `bank_markup`, `cash_fee`, `cash_markup`, `wallet_fee`, `wallet_markup`, `cap`, with two decimals and no blanks. Reading accepts what the fields accept, ignores a bad value, and takes the first of a repeated part.
 - Typing doesn't scroll, move the focus, add a step to Back or rewrite what's typed. Show all keeps the trial, and Clear trial keeps the selection.
 
-These must always hold:
+Where the ticket was silent:
 
-- Under a cap, no transfer costs more than its limit, or more than it would without the cap.
-- On trial too, fee and markup add up to the total. The customers' changes add up to the bank's, to the cent.
-- An empty trial reproduces every real cost and loss.
+- An entry is digits and a decimal mark, so `2.` and `.5` are good, and `+1`, `1e1`, `$1` and `1.230` are bad. Spaces round it don't matter. The mark may be a comma, since some phones' keypads have no point.
+- If the first of a repeated part is bad, the field is blank, as with `amounts`. A bad entry isn't in the address, so it goes at a reload. Back brings the trial that a link was followed from.
+- Names that tie are sorted as if they had no accents. A new trial or selection returns the table to its first page, and keeps its order.
 
 ## The rules, and what's proved
 
@@ -64,6 +64,14 @@ These must always hold:
 - A method has a quote just when it's on offer. It's "Cheapest" just when none of that day's offers costs less. Otherwise one of them would save exactly the sum that's shown as "more", and none would save more than that. A quote and a receipt for the same transfer agree on the cost and the saving.
 - Posting one destination's prices for a day leaves every other day and destination alone.
 - The periods listed as "Unavailable" cover just the days of the year when the method had no offer. They're in order, and none is split in two.
+
+**Under a cap, no transfer costs more than its limit, or more than it would without the cap. An empty trial reproduces every real cost and loss. The customers' changes add up to the bank's, to the cent.** Those are proved, and so are these:
+
+- On trial too, fee and markup add up to the total, and no entry is outside its field's range.
+- A fee replaces its method's, a markup gives the rate that's described above, and the cap comes last. It leaves alone an offer that's within the limit, cuts a fee just enough, and raises a rate only when the markup alone is too much, and no further than it has to. Which field belongs to which method is only tested.
+- A transfer's alternatives on trial are that day's real offers, each repriced in the same way. The one that's named would have saved exactly the loss, and none would have saved more.
+- Each side's totals are the sums of its receipts. Just the customers who sent something have a row, from just their own receipts, and the counts of who pays less, more and the same are of those rows.
+- The count of transfers over 3% has just those whose total cost is more than 3% of their amount.
 
 These are proved too:
 
@@ -80,14 +88,14 @@ These are proved too:
 
 - They're about the functions in rules/, and not about what a view passes to one or prints from its answer. So handing a quote the chosen day's prices is only tested, and so is grouping a panel by the right thing, such as the sender's habit.
 - A rate's number is public, so code could multiply it out and call the answer dollars. None does, but only tests would notice.
-- They're about calls that return. Overflow in a sum, a column that doesn't exist, a method that's added twice to a day's prices, and a day with no prices are checked at run time, and would panic.
+- They're about calls that return. Overflow in a sum, a column that doesn't exist, a method that's added twice to a day's prices, a day with no prices, and a trial of receipts that aren't from its prices are checked at run time, and would panic.
 - The claims about groups and columns are proved for each grouping that the page uses, so a new one gets its own proof. Its key can't read the page's state, which is why `Ledger.total_by_habit` is in rules/.
 
 ## What's only tested
 
-The rest is only tested: the average curves and their readout, which transfers are over the 3% target, the order of customers and destinations (which is by an unrounded, floating-point percentage), that a strip changes only at a break-even, which receipts are a customer's, each destination's currency, how money is written, the invented records, and all that's drawn. It has been tried only in Chromium.
+The rest is only tested: the average curves and their readout, which transfers are over the 3% target in fees alone, which spellings a trial's field accepts, writing a trial in the address and reading it back, the order of customers on trial, the order of other customers and of destinations (which is by an unrounded, floating-point percentage), that a strip changes only at a break-even, which receipts are a customer's, each destination's currency, how money is written, the invented records, and all that's drawn. How plain the dots are was judged from pictures. It has been tried only in Chromium.
 
-The page tests read back figures, tables, bars and paths. Some compare them with answers worked out apart from this program, which would have to be worked out again for another sample. Others use model.tests, a plain version in whole cents that shares no pricing, picking or grouping with the page. Those cover all 250 rows of the ranking, one customer's receipts, every destination's quotes, the filters, and the totals, losses and months after each of 120 random choices, with a reload after every tenth.
+The page tests read back figures, tables, bars and paths. Some compare them with answers worked out apart from this program, which would have to be worked out again for another sample. Others use model.tests, a plain version in whole cents that shares no pricing, picking or grouping with the page. Those cover all 250 rows of the ranking, one customer's receipts, every destination's quotes, the filters, and the totals, losses and months after each of 120 random choices, with a reload after every tenth. The model also reprices every transfer under 20 random trials, and gives all 250 rows of one trial's table.
 
 ## Where the brief was silent
 
@@ -95,10 +103,13 @@ The page tests read back figures, tables, bars and paths. Some compare them with
 - An alternative sends the same number of dollars. If two would save the same, the first in that day's prices is named. A tie with the chosen method is no loss, and filtering a method out doesn't stop it from being an alternative.
 - A group's percentage is its cost divided by what it sent, so large transfers weigh more.
 - Break-evens come from one destination's prices on one day, and not from the curves.
+- A date that's being typed takes effect as soon as it's a day of 2026. If it ends up as anything else, the day goes back to what it was before the typing began.
+- With 1,500 transfers or fewer, as for any one destination, the dots are bold and the curves thin.
+- The line that names the selection shows in windows under 960 pixels. If five or more destinations are chosen, it names the rest, as in "All but India, Kenya".
 - From 320 pixels up, no two labels on a chart's axis touch. A short axis leaves some out, but keeps the least and greatest amounts.
 
 ## The code
 
-In site/src, rules/ has the types, the arithmetic and the claims, with no vars or views. sample/ invents the records from a fixed seed, dashboard.stet keeps the selection in the address, charts/ draws axes and marks, and views/ has the panels.
+In site/src, rules/ has the types, the arithmetic and the claims, with no vars or views. sample/ invents the records from a fixed seed, dashboard.stet keeps the selection and the trial in the address, charts/ draws axes and marks, and views/ has the panels.
 
-The page uses Stet's look, data table, dialog, range slider and tooltips. The tooltips serve the mouse, but any press or scroll hides them, so a tap or the keyboard shows a column's figures in Stet's floating panel. The page leaves out the combobox's MultiSelect, since the filters are also bar charts that should stay in view, and tabs, since the panels are meant to be seen changing together. This toolchain has no part for charts.
+The page uses Stet's look, data table, dialog, range slider and tooltips. The tooltips serve the mouse, but any press or scroll hides them, so a tap or the keyboard shows a column's figures in Stet's floating panel. The page leaves out the combobox's MultiSelect, since the filters are also bar charts that should stay in view, and tabs, since the panels are meant to be seen changing together. The date is the browser's own field. This toolchain has no part for charts.
