@@ -95,10 +95,13 @@ test "Tab and the arrow keys bring up every tooltip that a mouse can" with test_
   expect tab.bounding_box(css("#amounts")).y > 240.0
   tab.focus(start)
   var tips = Set<Text>()
+
+  // A date field isn't :focus while the button inside it, for its calendar, has the focus.
+  focused = css(":focus, [type=date]:focus-within")
   while not tab.is_focused(finish) {
     tab.press(key)
     if tab.count(css("[data-tip]:focus")) == 0 { expect tab.texts(css("[role=tooltip]")) == [] }
-    while tab.attribute(css(":focus"), "data-tip") is some(tip) and not tips.has(tip) {
+    while tab.attribute(focused, "data-tip") is some(tip) and not tips.has(tip) {
       test_tabs.wait(500ms)
       expect tab.texts(css("[role=tooltip]")) == [tip]
       tips.add(tip)
