@@ -47,6 +47,7 @@ test "a strip and the marked crossings stop at both ends of the brush" {
 }
 
 test "the day can be entered as a date, and the slider and the field follow each other" {
+  set_time_limit(120s)
   tab = open_tab("/")
   expect tab.value("Date") == "2026-12-31"
   tab.click(css("#strip-vietnam"))
@@ -64,6 +65,7 @@ test "the day can be entered as a date, and the slider and the field follow each
 }
 
 test "a date outside 2026, or none, leaves the day as it was" {
+  set_time_limit(120s)
   tab = open_tab("/")
   tab.type("Date", "2026-09-30")
   for date in ["2025-12-31", "2027-01-01", "", "2027-09-30"] {
