@@ -5,7 +5,7 @@ A dashboard for a bank that wants to know whether its overseas payments are fair
 - **Click** destinations and payout methods, or **drag** across the histogram of amounts. The totals, cost curves, habits, customers and losses follow. The slider under the histogram does the same from a keyboard.
 - **Point** at a column for its figures, tap it, or Tab to its chart and use the left and right arrows. A tap's figures stay until the next tap or change of selection, and scroll with their column. Point at the cost curves, or type an amount, to compare them there.
 - **Turn off "Count the hidden markup"** to see how the methods compare on fees alone.
-- **Click a customer** for their receipts, each with its destination, its rates and its cheaper alternative.
+- **Click a customer** for their receipts, each with its destination, its rates and its cheaper alternative. Above them is the one method, if any, that they should have stuck to.
 - **Choose a day and a destination** to see the amounts at which one method overtakes another, and to price any amount. The day has a slider and a date field. A date outside 2026 leaves the day as it was.
 - **Try a fairer price** to see what other fees, markups or a cap would cost the bank, and whom they would help.
 - **Where the filters scroll away,** as on a phone, a line at the foot of the window says what's selected, and has Show all.
@@ -50,6 +50,18 @@ Where the ticket was silent:
 - An entry is digits and a decimal mark, so `2.` and `.5` are good, and `+1`, `1e1`, `$1` and `1.230` are bad. Spaces round it don't matter. The mark may be a comma, since some phones' keypads have no point.
 - If the first of a repeated part is bad, the field is blank, as with `amounts`. A bad entry isn't in the address, so it goes at a reload. Back brings the trial that a link was followed from.
 - Names that tie are sorted as if they had no accents. A new trial or selection returns the table to its first page, and keeps its order.
+
+## Sticking to one method
+
+"If they had stuck to one method" shows what a customer's selected transfers would have cost in all by each method, with the same amounts on the same days.
+
+- Each transfer is priced and rounded as on a receipt, at the real prices, whatever is on trial. Choosing a method in the filters narrows the transfers, and not the methods that are compared.
+- The cheapest comes first. Ties go in the order bank deposit, cash pickup, mobile wallet.
+- If the first figure is below the customer's total cost, the advice names that method and the difference. Otherwise it's "No single method would have cost less."
+
+Where the ticket was silent:
+
+- **A method that wasn't on offer for even one of the selected transfers has no figure, and is never advised.** Nobody could have stuck to it, and the brief counts a method only where and when it was available. It's listed after the figures, as in "Not offered for 4 of 53 transfers". That holds for a short suspension too, so the receipts below may name a cheaper method that the advice doesn't.
 
 ## The rules, and what's proved
 
