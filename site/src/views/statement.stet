@@ -8,6 +8,7 @@ import ../rules/audit { Receipt }
 import ../rules/money { Usd, totals_by_currency }
 import ../rules/totals { total }
 import ../words { dollars, transfers, usd }
+import ./one_method { OneMethod }
 import ./summary { Summary }
 
 data Line {
@@ -78,6 +79,7 @@ pub view Statement(customer_id: Int, on.close) {
     <p class="received">
       "It arrived as " <b>{@received.map(sum => sum.label()).join(" and ")}</b> "."
     </p>
+    <OneMethod receipts={@shown}/>
     <Lines lines={@shown.map(line_for)}/>
   </Dialog>
 }

@@ -1,0 +1,114 @@
+import test_tabs { BrowserTab, css, open_tab, wait }
+
+with test_tabs
+
+fn open_receipts(tab: BrowserTab, name: Str) {
+  tab.type("Find a customer", name)
+  wait(1s)
+  tab.click(css("#customers tbody button", text: name))
+}
+
+// The total cost, each method with its figure, and the advice.
+fn shown(tab: BrowserTab) -> List<Text> {
+  tab.texts(css("#statement .total .figure, #one-method :is(dl > div, p)"))
+}
+
+fn shown_for(address: Str, name: Str) -> List<Text> {
+  tab = open_tab(address)
+  open_receipts(tab, name)
+  shown(tab)
+}
+
+test "the cheapest method comes first, and the advice names it and the saving" {
+  expect shown_for("/?to=kenya", "Baraka Wafula") == [
+    "$379.87",
+    "Mobile wallet $92.85",
+    "Cash pickup $263.34",
+    "Bank deposit $401.43",
+    "Sticking to mobile wallet would have saved $287.02.",
+  ]
+}
+
+test "the saving is less than the loss if the method wasn't cheapest every time" {
+  tab = open_tab("/?to=kenya")
+  open_receipts(tab, "Kevin Mutua")
+  expect shown(tab) == [
+    "$431.66",
+    "Mobile wallet $276.61",
+    "Bank deposit $317.84",
+    "Cash pickup $457.45",
+    "Sticking to mobile wallet would have saved $155.05.",
+  ]
+  expect tab.texts(css("#statement .lost .figure")) == ["$158.61"]
+}
+
+test "someone who always used the cheapest method isn't told to change" {
+  expect shown_for("/?to=kenya", "Wanjiru Chebet") == [
+    "$168.30",
+    "Mobile wallet $168.30",
+    "Bank deposit $265.28",
+    "Cash pickup $301.14",
+    "No single method would have cost less.",
+  ]
+}
+
+test "only the selected amounts count" {
+  expect shown_for("/?to=kenya&amounts=1000-5000", "Kevin Mutua") == [
+    "$104.18",
+    "Bank deposit $62.79",
+    "Mobile wallet $65.35",
+    "Cash pickup $104.18",
+    "Sticking to bank deposit would have saved $41.39.",
+  ]
+}
+
+test "choosing a method narrows the transfers, and not the methods that are compared" {
+  expect shown_for("/?to=kenya&by=cash", "Baraka Wafula") == [
+    "$21.03",
+    "Mobile wallet $7.29",
+    "Cash pickup $21.03",
+    "Bank deposit $31.15",
+    "Sticking to mobile wallet would have saved $13.74.",
+  ]
+}
+
+test "a trial changes nothing here" {
+  expect shown_for("/?to=kenya&wallet_fee=0&wallet_markup=0&cap=1", "Kevin Odhiambo") == [
+    "$271.64",
+    "Bank deposit $201.55",
+    "Mobile wallet $271.64",
+    "Cash pickup $409.55",
+    "Sticking to bank deposit would have saved $70.09.",
+  ]
+}
+
+// There, a deposit always costs $6.00 and cash $8.50, and 22 of her 23 transfers were in cash.
+test "a method that a destination doesn't have is listed last, with no figure" {
+  expect shown_for("/?to=el_salvador", "Rosa Bonilla") == [
+    "$193.00",
+    "Bank deposit $138.00",
+    "Cash pickup $195.50",
+    "Mobile wallet Not offered for 23 of 23 transfers",
+    "Sticking to bank deposit would have saved $55.00.",
+  ]
+}
+
+test "the advice is whole on a phone, and above the table" {
+  set_time_limit(3m)
+  (address, name) = each(("/?to=kenya", "Baraka Wafula"), ("/?to=el_salvador", "Rosa Bonilla"))
+  tab = test_tabs.open_blank_tab()
+  tab.add_touch_screen()
+  tab.visit(address)
+  open_receipts(tab, name)
+  expect tab.texts(css("#one-method h3")) == ["If they had stuck to one method"]
+  for width in [390, 320] {
+    tab.resize(width, 800)
+    expect not tab.overflows_horizontally(css("html, #statement, #one-method, #one-method *"))
+    table_top = tab.bounding_box(css("#statement table")).y
+    boxes = tab.bounding_boxes(css("#one-method :is(h3, dt, dd, p)"))
+    expect boxes.size == 8
+    for box in boxes {
+      expect box.x >= 0.0 and box.x + box.width <= F64(width) and box.y + box.height <= table_top
+    }
+  }
+}
