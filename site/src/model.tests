@@ -70,6 +70,39 @@ pub fn summary_figures(sent: [Priced]) -> List<Text> {
   [fees, markup, fees + markup, sent.sum(it => it.lost)].map(cents => write_cents(cents))
 }
 
+// What's under "If they had stuck to one method": each method's line, and then the sentence.
+pub fn advice_lines(books: Ledger, sent: [Priced]) -> List<Text> {
+  var sums = List<(Int, Int, Method)>(), not_offered = List<Text>()
+  for place, method in [Method.bank, Method.cash, Method.wallet] {
+    var cents = 0, missed = 0
+    for it in sent {
+      board = books.prices.board(it.transfer.destination, it.transfer.day)
+        else panic("there are no prices")
+      match board.offers.first_where(offer => offer.method == method) {
+        some(offer) => cents += cost_cents(board, offer, it.transfer.amount)
+        none => missed += 1
+      }
+    }
+
+    if missed == 0 {
+      sums.push((cents, place, method))
+    } else {
+      not_offered.push("{method.label} Not offered for {missed} of {sent.size.with_noun("transfer", "transfers")}")
+    }
+  }
+
+  sums.sort_by(((cents, place, _)) => (cents, place))
+  (least, _, best) = sums[0]
+  saved = sent.sum(it => it.fee + it.markup) - least
+  sentence = if saved > 0 {
+    "Sticking to {best.noun} would have saved {write_cents(saved)}."
+  } else {
+    "No single method would have cost less."
+  }
+
+  sums.map(((cents, _, method)) => "{method.label} {write_cents(cents)}") + not_offered + [sentence]
+}
+
 pub fn dollars_sent(sent: [Priced]) -> Int { sent.sum(it => it.transfer.amount) }
 
 pub fn cost_percent(sent: [Priced]) -> F64 {

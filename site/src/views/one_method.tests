@@ -1,4 +1,6 @@
 import test_tabs { BrowserTab, css, open_tab, wait }
+import ../model
+import ../sample/records { invent_ledger }
 
 with test_tabs
 
@@ -91,6 +93,28 @@ test "a method that a destination doesn't have is listed last, with no figure" {
     "Mobile wallet Not offered for 23 of 23 transfers",
     "Sticking to bank deposit would have saved $55.00.",
   ]
+}
+
+// These include wallets that opened late, suspensions, and people who send to two countries.
+test "every customer's figures and advice agree with the plain model" {
+  set_time_limit(10m)
+  books = invent_ledger()
+  priced = model.price_all(books)
+  tab = open_tab("/")
+  var seen = Set<Text>()
+  for page in 1..=25 {
+    if page > 1 { tab.click(css("#customers [aria-label='Next page']")) }
+    for name in tab.texts(css("#customers tbody button")) {
+      id = books.customers.find_where(it => it.name == name) else panic("that's no customer")
+      tab.click(css("#customers tbody button", text: name))
+      expect shown(tab)[1..]
+        == model.advice_lines(books, priced.filter(it => it.transfer.customer_id == id))
+      tab.press("escape")
+      seen.add(name)
+    }
+  }
+
+  expect seen.size == 250
 }
 
 test "the advice is whole on a phone, and above the table" {
