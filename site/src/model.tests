@@ -87,7 +87,9 @@ pub fn advice_lines(books: Ledger, sent: [Priced]) -> List<Text> {
     if missed == 0 {
       sums.push((cents, place, method))
     } else {
-      not_offered.push("{method.label} Not offered for {missed} of {sent.size.with_noun("transfer", "transfers")}")
+      not_offered.push(
+        "{method.label} Not offered for {missed} of {sent.size.with_noun("transfer", "transfers")}"
+      )
     }
   }
 
