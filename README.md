@@ -85,6 +85,13 @@ Where the ticket was silent:
 - Each side's totals are the sums of its receipts. Just the customers who sent something have a row, from just their own receipts, and the counts of who pays less, more and the same are of those rows.
 - The count of transfers over 3% has just those whose total cost is more than 3% of their amount.
 
+**The saving from sticking to one method is the customer's total cost less that method's figure, to the cent, and no method's figure is lower.** That's proved, and so are these:
+
+- Each method is listed once. It has a figure just when it was on offer for every one of the transfers, and otherwise the count of those that it missed is right.
+- A figure is the sum of the transfers' rounded costs, each at that method's offer for its own destination and day. The figures go from the cheapest up, with ties in the order above.
+- A method is advised just when some figure is below the total cost, and it's the first one. It was on offer for every transfer, and the saving is never more than what the receipts say was lost.
+- Handing the rule that customer's selected receipts and the real prices is only tested, and so is the wording.
+
 These are proved too:
 
 - The break-evens list every crossing from $21 to $5,000, once each, from the smallest up. Each is between two methods on offer, and the winner is cheaper at that amount and every larger one, and at no smaller one, before rounding. A method that's no dearer before rounding is no dearer after it.
@@ -107,7 +114,7 @@ These are proved too:
 
 The rest is only tested: the average curves and their readout, which transfers are over the 3% target in fees alone, which spellings a trial's field accepts, writing a trial in the address and reading it back, the order of customers on trial, the order of other customers and of destinations (which is by an unrounded, floating-point percentage), that a strip changes only at a break-even, which receipts are a customer's, each destination's currency, how money is written, the invented records, and all that's drawn. How plain the dots are was judged from pictures. It has been tried only in Chromium.
 
-The page tests read back figures, tables, bars and paths. Some compare them with answers worked out apart from this program, which would have to be worked out again for another sample. Others use model.tests, a plain version in whole cents that shares no pricing, picking or grouping with the page. Those cover all 250 rows of the ranking, one customer's receipts, every destination's quotes, the filters, and the totals, losses and months after each of 120 random choices, with a reload after every tenth. The model also reprices every transfer under 20 random trials, and gives all 250 rows of one trial's table.
+The page tests read back figures, tables, bars and paths. Some compare them with answers worked out apart from this program, which would have to be worked out again for another sample. Others use model.tests, a plain version in whole cents that shares no pricing, picking or grouping with the page. Those cover all 250 rows of the ranking, one customer's receipts, every customer's advice for the whole year, every destination's quotes, the filters, and the totals, losses and months after each of 120 random choices, with a reload after every tenth. The model also reprices every transfer under 20 random trials, and gives all 250 rows of one trial's table.
 
 ## Where the brief was silent
 
