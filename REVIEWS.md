@@ -1,0 +1,35 @@
+# Reviews
+
+## 2027-01-08, at b8dc813
+
+Two bugs, both in the layout. No figure was found to be wrong.
+
+### Bugs, worst first
+
+1. **On an upright tablet, a receipt's figures have no labels.**
+   - Input: in a window 820 by 1180, open `?to=kenya`, and click Baraka Wafula under "Who pays the most". It happens from 769 to 834 pixels wide on a touch screen, and up to 849 with a desktop's scroll bars. Other customers' receipts are the same.
+   - Right answer: each value has its label or its column's heading, as it does at 768 and at 900 pixels. The receipts are there to show the fee, the markup, the rates and the cheaper alternative, so a reader has to know which is which.
+   - What it did: the first receipt is a bare column, with no heading anywhere: Jan 14, Kenya, Bank deposit, $90, 127.22 KES, 129.21 KES, $14.00, $1.39, $15.39, Mobile wallet, $11.97. Nothing tells the fee from the markup or the loss, the offered rate from the midmarket one, or the method used from the cheaper one. The last ticket's closing note mentioned this, and it's still there.
+2. **On a small phone, the ranking's percentages break in the middle of the number.**
+   - Input: on a touch screen 320 pixels wide, open the page with nothing selected, and scroll to "Who pays the most". It still happens at 332 pixels, and not at 335.
+   - Right answer: Bola Okafor's "Cost as %" is "15.8%", in one piece. It's the figure that the customers are ranked by, and 320 pixels is a width that the tickets ask for.
+   - What it did: "15." is on one line and "8%" is on the next, so it can be read as 8%. All ten percentages on the first page are split.
+
+### For the owner to decide
+
+**Should one missed transfer rule a method out of the advice?** README.md says that it does, and the page follows that, so it isn't counted as a bug. But a teller can then give poor advice. With nothing selected:
+
+- Benjie Pascual lost $117.70, and is told "No single method would have cost less." The wallet was suspended for 1 of the 27 transfers. Using it for the other 26 would have saved $117.23.
+- Corazon Pascual is told "Sticking to bank deposit would have saved $8.46." The wallet was suspended for 2 of the 53 transfers. Using it for the other 51 would have saved $166.15.
+
+For 39 of the 250 customers, using one method whenever it was offered would have saved more than the advice does. Sixteen of them are told that no method would have cost less.
+
+### What was tried
+
+All of it was on the built page, in Chromium only.
+
+- **Figures.** A separate model in exact fractions, which took only the sample's transfers and posted prices, agreed with the page on 80 random selections and trials. That covered the totals, losses by destination, the curves' readout, the trial's figures, habits and customers, receipts, what arrived in each currency and the advice. It also covered quotes, strips and break-evens on random days.
+- **Typing.** Blank, huge, signed, padded and comma-separated entries in the cap and both amount fields. Dates typed key by key, including impossible ones and other years. Searches with accents and odd characters, and every sortable column of the three sortable tables, both ways.
+- **Addresses.** Broken escapes, odd fragments and 5,000 unknown parts. Reload, Back and Forward, with a trial and with receipts open.
+- **Doing things twice, or halfway.** A double click, a filter pressed 251 times, long drags, a drag that ends outside the chart or by Escape, the slider at both ends, and taps.
+- **Devices.** Widths from 320 to 1,400 pixels, dark mode, German and Arabic settings, and time zones on both sides of the date line.
