@@ -65,54 +65,82 @@ Where the ticket was silent:
 
 ## The rules, and what's proved
 
-**Fee and markup add up to the total cost, to the cent.** That's proved for every transfer, quote and sum. It's also proved that a transfer's markup is within half a cent of the exact figure, and is zero at the midmarket rate, and that in any total, every cent handed over either arrived or is counted as a cost.
+The proofs cover the calculations. That the page gives them the right records, and shows their answers correctly, is only tested. "Where the proofs stop" has more.
 
-**Different currencies are never added without conversion.** The number in a sum of foreign money is private to rules/money.stet, and the type has no `+`. It's proved that such a sum is converted only at a rate for its own currency. It's also proved that the totals on a customer's receipts have each currency that arrived just once, with all of its own money and none of another's.
+**Fee and markup add up to the total cost, to the cent.** That's proved for every transfer, quote and sum, on trial too. So are these:
 
-**A method is a cheaper alternative only if it was available for that destination on that day.** These are proved:
+- A transfer's markup is within half a cent of the exact figure, and is zero at the midmarket rate.
+- In any total, every cent that was handed over either arrived or is counted as a cost.
 
-- A transfer is priced from its own destination's offers for its own day. The alternative is one of those and would have saved exactly the loss, and none of them would have saved more. A transfer is refused only if its own method wasn't on offer.
-- Every receipt in the ledger is priced from that ledger's own prices, and belongs to one of its customers.
-- A method has a quote just when it's on offer. It's "Cheapest" just when none of that day's offers costs less. Otherwise one of them would save exactly the sum that's shown as "more", and none would save more than that. A quote and a receipt for the same transfer agree on the cost and the saving.
-- Posting one destination's prices for a day leaves every other day and destination alone.
-- The periods listed as "Unavailable" cover just the days of the year when the method had no offer. They're in order, and none is split in two.
+**Different currencies are never added without conversion.** The compiler refuses to add foreign money to dollars, and these are proved:
+
+- Foreign money is converted only at a rate for its own currency.
+- A customer's receipts give one total for each currency that arrived, with all of that currency's money and none of another's.
+
+**A method is a cheaper alternative only if it was available for that destination on that day.** That's proved, and so are these:
+
+- Every receipt belongs to one of the bank's customers, and is priced from the bank's offers for its own destination and day. A transfer can be priced just when its own method was on offer.
+- The alternative that's named would have saved exactly the loss, and no other offer would have saved more.
+- A method has a quote just when it's on offer. It's marked "Cheapest" just when none of that day's offers costs less. Otherwise "$… more" is exactly how much more it costs than the cheapest.
+- A quote and a receipt for the same transfer agree on the cost and the saving.
+- Setting one destination's prices for a day leaves every other day and destination alone.
+- The periods listed as "Unavailable" cover just the days when the method wasn't on offer. They're in order, and none is split in two.
 
 **Under a cap, no transfer costs more than its limit, or more than it would without the cap. An empty trial reproduces every real cost and loss. The customers' changes add up to the bank's, to the cent.** Those are proved, and so are these:
 
-- On trial too, fee and markup add up to the total, and no entry is outside its field's range.
-- A fee replaces its method's, a markup gives the rate that's described above, and the cap comes last. It leaves alone an offer that's within the limit, cuts a fee just enough, and raises a rate only when the markup alone is too much, and no further than it has to. Which field belongs to which method is only tested.
-- A transfer's alternatives on trial are that day's real offers, each repriced in the same way. The one that's named would have saved exactly the loss, and none would have saved more.
-- Each side's totals are the sums of its receipts. Just the customers who sent something have a row, from just their own receipts, and the counts of who pays less, more and the same are of those rows.
-- The count of transfers over 3% has just those whose total cost is more than 3% of their amount.
+- A trial's fee replaces the real one, its markup gives the rate that "The trial" describes, and its cap comes last.
+- The cap leaves alone a transfer that's within the limit. Otherwise it cuts the fee just enough. It raises the rate only if the markup alone is over the limit, and no further than it has to.
+- A transfer's alternatives on trial are that day's real offers, repriced in the same way. The one that's named would have saved exactly the loss, and no other would have saved more.
+- The totals "As charged" and "On trial" are each the sum of their transfers.
+- A customer is listed just when they sent one of the selected transfers, and their figures come from their own transfers alone. The counts of who pays less, more and the same agree with that list.
+- A transfer counts as over 3% just when its total cost is more than 3% of its amount.
+- No entry is negative, or above its field's maximum. That the maximums are $50, 10% and 25% is only tested. So is reading the right number from what's typed, and which field belongs to which method.
 
-**The saving from sticking to one method is the customer's total cost less that method's figure, to the cent, and no method's figure is lower.** That's proved, and so are these:
+**The saving from sticking to one method is the customer's total cost less that method's figure, to the cent, and no figure that's shown is lower.** That's proved, and so are these:
 
-- Each method is listed once. It has a figure just when it was on offer for every one of the transfers, and otherwise the count of those that it missed is right.
-- A figure is the sum of the transfers' rounded costs, each at that method's offer for its own destination and day. The figures go from the cheapest up, with ties in the order above.
-- A method is advised just when some figure is below the total cost, and it's the first one. It was on offer for every transfer, and the saving is never more than what the receipts say was lost.
-- Handing the rule that customer's selected receipts and the real prices is only tested, and so is the wording.
+- Each method is listed once. It has a figure just when it was on offer for every one of the transfers. Otherwise the page has the right count of those that it wasn't offered for.
+- A method's figure is the sum of what each transfer would have cost by it, to the same destination on the same day, rounded as on a receipt.
+- The figures go from the cheapest up. Ties go in the order bank deposit, cash pickup, mobile wallet.
+- There's advice to stick to a method just when some figure is below the total cost, and it names the first one. Its saving is never more than the receipts say was lost.
 
-These are proved too:
+**A break-even is the first amount at which the winner is cheaper, before rounding.** That's proved, and so are these:
 
-- The break-evens list every crossing from $21 to $5,000, once each, from the smallest up. Each is between two methods on offer, and the winner is cheaper at that amount and every larger one, and at no smaller one, before rounding. A method that's no dearer before rounding is no dearer after it.
-- The stretches behind each "cheapest method" strip cover the chosen amounts, and no method on offer beats the one named.
-- A selection picks just the receipts that match its destinations, methods and amounts, and all of them if nothing is chosen. Toggling one choice leaves the others alone, and the brush selects just the amounts that the bars under it count.
-- The `to`, `by` and `amounts` that are written for a selection read back as the very same choices. Two numbers are accepted as amounts just when they're in order and from 20 to 5,000, and each is then in the bar at its end of the range. Reading an address never panics. Joining the parts into an address, splitting it again and keeping it in the browser are only tested.
-- The overall totals are the sums of the receipts that they're given. Where the page totals by customer, destination, method or habit, every receipt has a group, and a group's count, dollars sent and arrived, fees, markup and losses come from just its own receipts. The groups' counts, costs and losses add up to the whole.
-- Each part of a column in the histogram or the chart of months counts just its own transfers, or their dollars.
-- A cost's written percentage is the nearest tenth to its exact share of what was sent, and a half goes up.
+- The winner stays cheaper at every larger amount. Rounding to cents can make it tie, but never makes it dearer.
+- Every break-even from $21 to $5,000 is listed, once, from the smallest up. Each is between two methods that were on offer.
+- Each destination's strip names a method for every chosen amount, and no method on offer is cheaper there.
+
+These are proved about the selection:
+
+- It picks just the transfers that match its destinations, methods and amounts, and all of them if nothing is chosen.
+- Turning one destination or method on or off leaves the others alone. Choosing bars of the histogram selects just the amounts that those bars count.
+- The values that are written for `to`, `by` and `amounts` read back as the very same choices, and reading an address never crashes. Joining those values into an address, splitting it again and keeping it in the browser are only tested.
+- Two numbers are accepted as `amounts` just when they're in order and from 20 to 5,000. The range then runs from the bar that holds the first to the bar that holds the second.
+
+These are proved about the totals:
+
+- A total is the sum of its transfers.
+- In the totals by customer, destination, method or habit, every transfer is in one group, and a group's figures come from its own transfers alone. The groups' counts, costs and losses add up to the whole.
+- Each part of a column, in the histogram or the chart of months, counts just its own transfers or their dollars.
+- A cost's percentage of what was sent is rounded to the nearest tenth, and a half goes up. The percentages that are read off the curves are only tested.
 - A ranking of losses has every group that lost anything, once, from the largest loss down.
 
 ## Where the proofs stop
 
-- They're about the functions in rules/, and not about what a view passes to one or prints from its answer. So handing a quote the chosen day's prices is only tested, and so is grouping a panel by the right thing, such as the sender's habit.
-- A rate's number is public, so code could multiply it out and call the answer dollars. None does, but only tests would notice.
-- They're about calls that return. Overflow in a sum, a column that doesn't exist, a method that's added twice to a day's prices, a day with no prices, and a trial of receipts that aren't from its prices are checked at run time, and would panic.
-- The claims about groups and columns are proved for each grouping that the page uses, so a new one gets its own proof. Its key can't read the page's state, which is why `Ledger.total_by_habit` is in rules/.
+- They're about the functions in rules/, and not about what the page passes to one or prints from its answer. So it's only tested that a quote gets the chosen day's prices, that the advice gets the customer's selected receipts and the real prices, and that a chart is grouped by the right thing, such as the month or the sender's habit. All wording is only tested too.
+- New code could get round the rule about currencies, by multiplying an amount by a rate's bare number and calling the answer dollars. None does, but only tests would notice.
+- They don't rule out a crash, except in reading an address. Some mistakes are caught only as the page runs, and would stop it rather than give a wrong figure: a sum that overflows, a column that doesn't exist, a method that's added twice to a day's prices, a day with no prices, or a trial of a transfer whose method wasn't on offer.
+- The rules about groups and columns are proved separately for each grouping that the page uses, so a new grouping gets its own proof. A grouping can't read the page's state, which is why `Ledger.total_by_habit` is in rules/.
 
 ## What's only tested
 
-The rest is only tested: the average curves and their readout, which transfers are over the 3% target in fees alone, which spellings a trial's field accepts, writing a trial in the address and reading it back, the order of customers on trial, the order of other customers and of destinations (which is by an unrounded, floating-point percentage), that a strip changes only at a break-even, which receipts are a customer's, each destination's currency, how money is written, the invented records, and all that's drawn. How plain the dots are was judged from pictures. It has been tried only in Chromium.
+Everything else is only tested:
+
+- The average curves and their readout, and which transfers are over 3% in fees alone.
+- Writing a trial in the address, and reading it back.
+- The order of customers in both tables, and of destinations. "Who pays the most" and the destinations are ordered by their percentages before rounding.
+- That a strip changes method only at a break-even.
+- Which receipts are a customer's, each destination's currency, how money is written, and the invented records.
+- All that's drawn. How plain the dots are was judged from pictures, and the page has been tried only in Chromium.
 
 The page tests read back figures, tables, bars and paths. Some compare them with answers worked out apart from this program, which would have to be worked out again for another sample. Others use model.tests, a plain version in whole cents that shares no pricing, picking or grouping with the page. Those cover all 250 rows of the ranking, one customer's receipts, every customer's advice for the whole year, every destination's quotes, the filters, and the totals, losses and months after each of 120 random choices, with a reload after every tenth. The model also reprices every transfer under 20 random trials, and gives all 250 rows of one trial's table.
 
