@@ -33,3 +33,34 @@ All of it was on the built page, in Chromium only.
 - **Addresses.** Broken escapes, odd fragments and 5,000 unknown parts. Reload, Back and Forward, with a trial and with receipts open.
 - **Doing things twice, or halfway.** A double click, a filter pressed 251 times, long drags, a drag that ends outside the chart or by Escape, the slider at both ends, and taps.
 - **Devices.** Widths from 320 to 1,400 pixels, dark mode, German and Arabic settings, and time zones on both sides of the date line.
+
+## 2027-01-08, at 4aa93dc
+
+This looked where the review above didn't. It found two more bugs, both in how the page is drawn, and no wrong figure. The code hasn't changed, so the two bugs and the question above are still open.
+
+### Bugs, worst first
+
+1. **In a high-contrast theme, a chosen filter can't be read, and the bar charts are empty.**
+   - Input: turn on forced colors, as a Windows contrast theme does, and open `?to=kenya&by=cash` in a window 1360 by 800. This was seen in Chromium's emulation of them, both light and dark.
+   - Right answer: the chosen filters read "Kenya 8.1%" and "Cash pickup 8.1%", and the charts have their bars. At this width only those buttons name what's selected, and the brief asks for charts of sending habits and for brushing amounts.
+   - What it did: the chosen buttons' names and percentages are white on white, or black on near black. In the light theme, "Cash pickup" is just an orange dot and a bar. The open row under "Where the cheapest method changes" loses its name too. "How much they send" and "When they send" have a grid and no columns, so there's nothing to see to drag across. The bars for habits, customers and losses are gone, and so are the keys' colors, so nothing says which curve is which method.
+2. **Printed, the bar charts are empty, and a customer's receipts come with blank sheets.**
+   - Input: open `?to=kenya`, and print to a PDF on Letter paper, with the default of no background graphics. Then click Baraka Wafula under "Who pays the most", and print again.
+   - Right answer: the charts have their bars and keys, as they do on the screen, and the receipts take only the sheets that they fill. No ticket asks for printing, but an empty chart with a full axis reads as if nothing was sent.
+   - What it did: "How much they send" and "When they send" have axes and no columns, though 460 transfers are selected. The bars for the filters and habits are missing. The three cost curves are in color, but their key has none. Ticking "Background graphics" brings all of those back. The receipts print as six sheets, of which the last four are blank. On A4, Khoa Dang's under `?to=vietnam` are one sheet and four blank ones.
+
+### Smaller things, not counted as bugs
+
+- From 960 to about 1,130 pixels wide, "Who pays the most" has to be scrolled sideways. On a tablet at 1024 by 768, the whole "Lost" column starts out of sight, and the three longest bars are cut to the same length.
+- With the browser's font size at 24 pixels, the page is wider than a 390-pixel phone. At 20, it's wider than a 320-pixel one.
+- "Show all" and "All amounts" lose the focus when they're pressed from the keyboard, since they become disabled. README.md says that changing the selection doesn't move the focus, but Tab does carry on from the same place.
+
+### What was tried
+
+All of it was on the built page, in Chromium only. The figures weren't worked out independently again.
+
+- **Long sessions.** 24 random sessions of 20 steps mixed filters, drags, the slider's keys, good and bad trial entries, Clear trial, the page's links, Back and Forward. Each ended with the same totals, bars, curves and tables as a fresh load of its address.
+- **Every day.** For all 365 days and eight destinations at 1,360 pixels, no two break-even labels overlap and no strip's amount is cut off. The same holds for every fourth day at 768 and 390 pixels.
+- **Changing an earlier entry.** Undo in the cap, arrows and Backspace in the date, the pointer crossing the curves while an amount is typed, and a search from the table's last page.
+- **Keeping one's place.** Links that open at a panel, changing the selection from far down the page, and the focus after the receipts close.
+- **Other ways of using it.** Forced colors, printing, larger fonts, phones on their sides, swipes that start on a chart or a slider, and the fields' names in the accessibility tree.
