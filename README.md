@@ -5,7 +5,7 @@ A dashboard for a bank that wants to know whether its overseas payments are fair
 - **Click** destinations and payout methods, or **drag** across the histogram of amounts. The totals, cost curves, habits, customers and losses follow. The slider under the histogram does the same from a keyboard.
 - **Point** at a column for its figures, tap it, or Tab to its chart and use the left and right arrows. A tap's figures stay until the next tap or change of selection, and scroll with their column. Point at the cost curves, or type an amount, to compare them there.
 - **Turn off "Count the hidden markup"** to see how the methods compare on fees alone.
-- **Click a customer** for their receipts, each with its destination, its rates and its cheaper alternative. Above them is the one method, if any, that they should have stuck to.
+- **Click a customer** for their receipts, each with its destination, its rates and its cheaper alternative. Above them is the one method, if any, that would have saved them most.
 - **Choose a day and a destination** to see the amounts at which one method overtakes another, and to price any amount. The day has a slider and a date field. A date outside 2026 leaves the day as it was.
 - **Try a fairer price** to see what other fees, markups or a cap would cost the bank, and whom they would help.
 - **Where the filters scroll away,** as on a phone, a line at the foot of the window says what's selected, and has Show all.
@@ -57,11 +57,11 @@ Where the ticket was silent:
 
 - Each transfer is priced and rounded as on a receipt, at the real prices, whatever is on trial. Choosing a method in the filters narrows the transfers, and not the methods that are compared.
 - The cheapest comes first. Ties go in the order bank deposit, cash pickup, mobile wallet.
-- If the first figure is below the customer's total cost, the advice names that method and the difference. Otherwise it's "No single method would have cost less."
-
-Where the ticket was silent:
-
-- **A method that wasn't on offer for even one of the selected transfers has no figure, and is never advised.** Nobody could have stuck to it, and the brief counts a method only where and when it was available. It's listed after the figures, as in "Not offered for 4 of 53 transfers". That holds for a short suspension too, so the receipts below may name a cheaper method that the advice doesn't.
+- A method that wasn't on offer for even one of the selected transfers has no figure. It's listed after the figures, as in "Not offered for 4 of 53 transfers".
+- **A method's saving counts just the transfers that it was offered for,** including any where it was dearer. It's what those really cost, less what they'd have cost by that method.
+- The advice names the method with the largest saving, if that's above zero. In a tie, one that was offered for every transfer wins, and then the order is bank deposit, cash pickup, mobile wallet.
+- If it was offered for every transfer, the advice reads "Sticking to cash pickup would have saved $197.03." Otherwise it reads "Using mobile wallet whenever it was offered (26 of 27 transfers) would have saved $117.23."
+- If no saving is above zero, it's "No single method would have cost less."
 
 ## The rules, and what's proved
 
