@@ -73,17 +73,20 @@ pub fn summary_figures(sent: [Priced]) -> List<Text> {
 // What's under "If they had stuck to one method": each method's line, and then the sentence.
 pub fn advice_lines(books: Ledger, sent: [Priced]) -> List<Text> {
   var sums = List<(Int, Int, Method)>(), not_offered = List<Text>()
+  var savings = List<(Int, Int, Method)>()
   for place, method in [Method.bank, Method.cash, Method.wallet] {
-    var cents = 0, missed = 0
+    var cents = 0, missed = 0, kept = 0
     for it in sent {
       board = books.prices.board(it.transfer.destination, it.transfer.day)
         else panic("there are no prices")
       match board.offers.first_where(offer => offer.method == method) {
         some(offer) => cents += cost_cents(board, offer, it.transfer.amount)
-        none => missed += 1
+        none => (missed, kept) = (missed + 1, kept + it.fee + it.markup)
       }
     }
 
+    // The transfers that it wasn't offered for keep their real cost.
+    savings.push((sent.sum(it => it.fee + it.markup) - cents - kept, missed, method))
     if missed == 0 {
       sums.push((cents, place, method))
     } else {
@@ -94,12 +97,15 @@ pub fn advice_lines(books: Ledger, sent: [Priced]) -> List<Text> {
   }
 
   sums.sort_by(((cents, place, _)) => (cents, place))
-  (least, _, best) = sums[0]
-  saved = sent.sum(it => it.fee + it.markup) - least
-  sentence = if saved > 0 {
+  savings.sort_by(((saved, missed, _)) => (-saved, missed > 0))
+  (saved, missed, best) = savings[0]
+  sentence = if saved <= 0 {
+    "No single method would have cost less."
+  } else if missed == 0 {
     "Sticking to {best.noun} would have saved {write_cents(saved)}."
   } else {
-    "No single method would have cost less."
+    "Using {best.noun} whenever it was offered ({sent.size - missed} of {sent.size} transfers) "
+      + "would have saved {write_cents(saved)}."
   }
 
   sums.map(((cents, _, method)) => "{method.label} {write_cents(cents)}") + not_offered + [sentence]

@@ -3,19 +3,20 @@ import ./audit { Receipt, Transfer }
 import ./cost { Method }
 import ./market { Market }
 import ./money { Usd }
-import ./totals { total }
 
 pub data Figure { method: Method, cost: Usd }
 
-// A method that wasn't on offer for `missed` of the transfers, so nobody could have stuck to it.
-pub data RuledOut { method: Method, missed: Int }
+// A method that wasn't on offer for `missed` of the transfers, and so has no figure.
+pub data NotOffered { method: Method, missed: Int }
 
-pub data Saving { method: Method, sum: Usd }
+// What a method would have saved on the transfers that it was on offer for, which are all but
+// `missed` of them.
+pub data Saving { method: Method, sum: Usd, missed: Int }
 
 pub data Advice {
   // The cheapest is first.
   figures: List<Figure>,
-  ruled_out: List<RuledOut>,
+  not_offered: List<NotOffered>,
   // This is none if no single method would have cost less.
   saving: Saving?,
 }
@@ -24,7 +25,7 @@ pub fn advise(receipts: [Receipt], prices: Market) -> Advice {
   // Each method is listed once. It has a figure just if it was on offer for every transfer.
   claim every method: Method {
     result.figures.count(it => it.method == method)
-        + result.ruled_out.count(it => it.method == method)
+        + result.not_offered.count(it => it.method == method)
       == 1
   }
 
@@ -33,64 +34,85 @@ pub fn advise(receipts: [Receipt], prices: Market) -> Advice {
       and it.cost.units == cents_in_all(it.method, receipts, prices)
   }
 
-  claim every it in result.ruled_out {
+  claim every it in result.not_offered {
     it.missed > 0 and it.missed == times_missed(it.method, receipts, prices)
   }
 
   claim every i in 1..result.figures.size { comes_before(result.figures[i - 1], result.figures[i]) }
 
-  // The saving is the total cost less the first figure, to the cent, and no figure is lower.
-  spec paid = receipts.sum(it => it.cost.total.units)
-  claim (result.saving is none) == every it in result.figures { it.cost.units >= paid }
+  // There's advice just if some method would have saved something. Its saving is exact to the cent,
+  // no other method's is larger, and it wins any tie.
+  claim (result.saving is none)
+    == every method: Method { cents_saved(method, receipts, prices) <= 0 }
   claim if result.saving is some(saving) {
-    result.figures.first() is some(first)
-      and first.method == saving.method
-      and saving.sum.units == paid - first.cost.units
-      and every it in result.figures { it.cost >= first.cost }
+    saving.sum.units == cents_saved(saving.method, receipts, prices)
+      and saving.missed == times_missed(saving.method, receipts, prices)
+      and every other: Method {
+        other == saving.method or is_better_advice(saving.method, other, receipts, prices)
+      }
   }
 
-  // Nobody is told to stick to a method that they couldn't have used, or promised more than they
-  // lost.
+  // Nobody is sent to a method that they never could have used, or promised more than they lost.
   claim if result.saving is some(saving) {
-    every it in receipts { cents_by(saving.method, it.transfer, prices) is not none }
+    any it in receipts { cents_by(saving.method, it.transfer, prices) is not none }
   }
 
   claim if result.saving is some(saving) and are_priced_from(receipts, prices) {
     0 < saving.sum.units <= receipts.sum(it => it.lost.units)
   }
 
-  var figures = List<Figure>(), ruled_out = List<RuledOut>()
+  // The advice never disagrees with the figures above it. None of them would have saved more, and
+  // if its own method has one, the saving is the total cost less that.
+  spec paid = receipts.sum(it => it.cost.total.units)
+  claim every it in result.figures {
+    paid - it.cost.units <= (result.saving?.sum.units else 0)
+      and if result.saving is some(saving) and saving.method == it.method {
+        saving.sum.units == paid - it.cost.units
+      }
+  }
+
+  var figures = List<Figure>(), not_offered = List<NotOffered>(), best: Saving? = none
   for method in Method.all {
-    (cost, missed) = price_all_by(method, receipts, prices)
-    if missed == 0 {
+    (cost, saving) = price_all_by(method, receipts, prices)
+    if saving.missed == 0 {
       figures.push(Figure { method, cost })
     } else {
-      ruled_out.push(RuledOut { method, missed })
+      not_offered.push(NotOffered { method, missed: saving.missed })
     }
+
+    if saving.beats(best) { best = saving }
   }
 
   figures.sort_by(figure => figure.cost)
-  proof if figures.first() is some(first) {
-    saves_no_more_than_lost(first.method, receipts, prices)
-  }
+  proof if best is some(saving) { saves_no_more_than_lost(saving.method, receipts, prices) }
 
-  Advice { saving: saving_on(total(receipts).cost.total, figures), figures, ruled_out }
+  Advice { figures, not_offered, saving: best }
 }
 
-// The cost of the transfers that this method was on offer for, and the number of the others.
-fn price_all_by(method: Method, receipts: [Receipt], prices: Market) -> (Usd, Int) {
+// The cost by this method of the transfers that it was on offer for, and its saving on them.
+fn price_all_by(method: Method, receipts: [Receipt], prices: Market) -> (Usd, Saving) {
   claim result.0.units == cents_in_all(method, receipts, prices)
-  claim result.1 == times_missed(method, receipts, prices)
+  claim result.1.method == method
+  claim result.1.sum.units == cents_saved(method, receipts, prices)
+  claim result.1.missed == times_missed(method, receipts, prices)
 
-  var sum: Usd = 0, missed = 0
+  var sum: Usd = 0, saved: Usd = 0, missed = 0
   for it in receipts {
     match cost_by(method, it.transfer, prices) {
-      some(cost) => sum += cost
+      some(cost) => {
+        sum += cost
+        saved += it.cost.total - cost
+      }
       none => missed += 1
     }
   }
 
-  (sum, missed)
+  (sum, Saving { method, sum: saved, missed })
+}
+
+fn Saving.beats(self, best: Saving?) -> Bool {
+  rival = best else return @sum > 0
+  @sum > rival.sum or (@sum == rival.sum and @missed == 0 and rival.missed > 0)
 }
 
 // The total on the receipt that this method would have given, or none if it wasn't on offer.
@@ -98,11 +120,6 @@ fn cost_by(method: Method, transfer: Transfer, prices: Market) -> Usd? {
   claim result?.units == cents_by(method, transfer, prices)
 
   audit.audit(Transfer { ..transfer, method }, prices)?.cost.total
-}
-
-fn saving_on(paid: Usd, figures: [Figure]) -> Saving? {
-  first = try figures.first()
-  if first.cost < paid { Saving { method: first.method, sum: paid - first.cost } } else { none }
 }
 
 // This goes straight to the offer for the transfer's own destination and day.
@@ -120,10 +137,28 @@ spec fn times_missed(method: Method, receipts: [Receipt], prices: Market) -> Int
   receipts.count(it => cents_by(method, it.transfer, prices) is none)
 }
 
+spec fn cents_saved(method: Method, receipts: [Receipt], prices: Market) -> Int {
+  receipts.sum(it => match cents_by(method, it.transfer, prices) {
+    some(cents) => it.cost.total.units - cents
+    none => 0
+  })
+}
+
+spec fn wins_tie(a: Method, b: Method) -> Bool {
+  (a, b) is (:bank, :cash) | (:bank, :wallet) | (:cash, :wallet)
+}
+
 spec fn comes_before(a: Figure, b: Figure) -> Bool {
-  a.cost < b.cost
-    or (a.cost == b.cost
-      and (a.method, b.method) is (:bank, :cash) | (:bank, :wallet) | (:cash, :wallet))
+  a.cost < b.cost or (a.cost == b.cost and wins_tie(a.method, b.method))
+}
+
+spec fn is_better_advice(a: Method, b: Method, receipts: [Receipt], prices: Market) -> Bool {
+  lead = cents_saved(a, receipts, prices) - cents_saved(b, receipts, prices)
+  a_was_always_offered = times_missed(a, receipts, prices) == 0
+  b_was_always_offered = times_missed(b, receipts, prices) == 0
+  if lead != 0 { return lead > 0 }
+  if a_was_always_offered != b_was_always_offered { return a_was_always_offered }
+  wins_tie(a, b)
 }
 
 spec fn are_priced_from(receipts: [Receipt], prices: Market) -> Bool {
@@ -131,9 +166,8 @@ spec fn are_priced_from(receipts: [Receipt], prices: Market) -> Bool {
 }
 
 proof fn saves_no_more_than_lost(method: Method, receipts: [Receipt], prices: Market) {
-  claim if are_priced_from(receipts, prices) and times_missed(method, receipts, prices) == 0 {
-    receipts.sum(it => it.cost.total.units) - cents_in_all(method, receipts, prices)
-      <= receipts.sum(it => it.lost.units)
+  claim if are_priced_from(receipts, prices) {
+    cents_saved(method, receipts, prices) <= receipts.sum(it => it.lost.units)
   }
 
   if receipts.size > 0 {

@@ -11,8 +11,8 @@ dl > div {
 }
 dt { color: inherit; font: inherit; }
 dd { margin: 0; font-weight: 700; text-align: end; }
-dl > .ruled-out { background: none; outline: 1px dashed var(--border); outline-offset: -1px; color: var(--muted-foreground); }
-.ruled-out dd { font-size: 0.82rem; font-weight: 400; }
+dl > .not-offered { background: none; outline: 1px dashed var(--border); outline-offset: -1px; color: var(--muted-foreground); }
+.not-offered dd { font-size: 0.82rem; font-weight: 400; }
 p { margin: 0; font-size: 1.05rem; font-weight: 700; }
 
 @media (width > 48rem) {

@@ -95,6 +95,40 @@ test "a method that a destination doesn't have is listed last, with no figure" {
   ]
 }
 
+test "one closed day doesn't hide the method that would have saved most" {
+  expect shown_for("/", "Benjie Pascual") == [
+    "$214.25",
+    "Cash pickup $219.17",
+    "Bank deposit $220.71",
+    "Mobile wallet Not offered for 1 of 27 transfers",
+    "Using mobile wallet whenever it was offered (26 of 27 transfers) would have saved $117.23.",
+  ]
+}
+
+test "the times that a method was dearer count against its saving" {
+  lines = shown_for("/", "Corazon Pascual")
+  expect lines[..2] == ["$487.41", "Bank deposit $478.95"]
+  expect lines.last()
+    == "Using mobile wallet whenever it was offered (51 of 53 transfers) would have saved $166.15."
+}
+
+// The wallet would have saved Luis Aguilar $193.96, and cost Rosa Ixcoy a cent.
+test "a method that was sometimes closed isn't advised unless it would have saved most" {
+  (name, advice) = each(
+    ("Luis Aguilar", "Sticking to cash pickup would have saved $197.03."),
+    ("Rosa Ixcoy", "No single method would have cost less."),
+    ("Rosa Bonilla", "Sticking to bank deposit would have saved $49.82."),
+  )
+  expect shown_for("/", name).last() == advice
+}
+
+test "the advice says how many of the selected transfers its method was offered for" {
+  lines = shown_for("/?to=guatemala&cap=1", "Rosa Bonilla")
+  expect lines[0] == "$34.09"
+  expect lines.last()
+    == "Using mobile wallet whenever it was offered (1 of 3 transfers) would have saved $2.58."
+}
+
 // These include wallets that opened late, suspensions, and people who send to two countries.
 test "every customer's figures and advice agree with the plain model" {
   set_time_limit(10m)
@@ -119,7 +153,11 @@ test "every customer's figures and advice agree with the plain model" {
 
 test "the advice is whole on a phone, and above the table" {
   set_time_limit(3m)
-  (address, name) = each(("/?to=kenya", "Baraka Wafula"), ("/?to=el_salvador", "Rosa Bonilla"))
+  (address, name) = each(
+    ("/?to=kenya", "Baraka Wafula"),
+    ("/?to=el_salvador", "Rosa Bonilla"),
+    ("/?to=guatemala&cap=1", "Rosa Bonilla"),
+  )
   tab = test_tabs.open_blank_tab()
   tab.add_touch_screen()
   tab.visit(address)
