@@ -96,12 +96,14 @@ The proofs cover the calculations. That the page gives them the right records, a
 - A transfer counts as over 3% just when its total cost is more than 3% of its amount.
 - No entry is negative, or above its field's maximum. That the maximums are $50, 10% and 25% is only tested. So is reading the right number from what's typed, and which field belongs to which method.
 
-**The saving from sticking to one method is the customer's total cost less that method's figure, to the cent, and no figure that's shown is lower.** That's proved, and so are these:
+**The advice counts a method only for transfers that it was offered for. Its saving is exact to the cent, no other method's is larger, and it's never more than the receipts say was lost.** That's proved, and so are these:
 
 - Each method is listed once. It has a figure just when it was on offer for every one of the transfers. Otherwise the page has the right count of those that it wasn't offered for.
 - A method's figure is the sum of what each transfer would have cost by it, to the same destination on the same day, rounded as on a receipt.
 - The figures go from the cheapest up. Ties go in the order bank deposit, cash pickup, mobile wallet.
-- There's advice to stick to a method just when some figure is below the total cost, and it names the first one. Its saving is never more than the receipts say was lost.
+- A method is advised just when some method's saving is above zero. In a tie, one that was offered for every transfer wins, and then that same order decides.
+- The advice has the right count of the transfers that its method wasn't offered for, and that's never all of them. Turning the count into "26 of 27", or choosing "Sticking to", is only tested.
+- No figure that's shown would have saved more than the advice. If the advised method has a figure, the saving is the total cost less that.
 
 **A break-even is the first amount at which the winner is cheaper, before rounding.** That's proved, and so are these:
 

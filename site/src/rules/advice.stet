@@ -95,6 +95,9 @@ fn price_all_by(method: Method, receipts: [Receipt], prices: Market) -> (Usd, Sa
   claim result.1.method == method
   claim result.1.sum.units == cents_saved(method, receipts, prices)
   claim result.1.missed == times_missed(method, receipts, prices)
+  claim if result.1.missed == 0 {
+    result.0.units + result.1.sum.units == receipts.sum(it => it.cost.total.units)
+  }
 
   var sum: Usd = 0, saved: Usd = 0, missed = 0
   for it in receipts {
