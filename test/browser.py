@@ -1,0 +1,106 @@
+"""Drives the built page in Chromium, for what a page test can't do or see: a desktop's scroll bars,
+a high-contrast theme, sheets of paper, and where each line of text is drawn."""
+import base64
+import contextlib
+import functools
+import http.server
+import json
+import os
+import shutil
+import subprocess
+import tempfile
+import threading
+
+
+class QuietHandler(http.server.SimpleHTTPRequestHandler):
+    def log_message(self, *_):
+        pass
+
+
+@contextlib.contextmanager
+def open_tab():
+    """Serves the site that SITE names on the loopback address, and gives a tab to look at it in."""
+    handler = functools.partial(QuietHandler, directory=os.environ["SITE"])
+    server = http.server.ThreadingHTTPServer(("127.0.0.1", 0), handler)
+    threading.Thread(target=server.serve_forever, daemon=True).start()
+    with tempfile.TemporaryDirectory(ignore_cleanup_errors=True) as profile:
+        command = [
+            os.environ.get("CHROME_PATH") or shutil.which("chromium") or "google-chrome",
+            "--headless", "--remote-debugging-pipe", f"--user-data-dir={profile}",
+            "--disable-background-networking", "--force-prefers-reduced-motion",
+        ]
+        if os.geteuid() == 0:
+            command.append("--no-sandbox")  # Chromium won't start as root with its sandbox.
+
+        # Chromium reads commands from descriptor 3, and answers on 4.
+        chromium = subprocess.Popen(
+            ["sh", "-c", 'exec "$@" 3<&0 4>&1 >/dev/null 2>&1', "sh", *command],
+            stdin=subprocess.PIPE, stdout=subprocess.PIPE,
+        )
+        try:
+            yield Tab(chromium, f"http://127.0.0.1:{server.server_port}")
+        finally:
+            chromium.terminate()
+            chromium.wait()
+            server.shutdown()
+
+
+class Tab:
+    def __init__(self, chromium, origin):
+        self.chromium, self.origin = chromium, origin
+        self.unread, self.last_id, self.session = b"", 0, {}
+        target = self.send("Target.createTarget", url="about:blank")
+        self.session = self.send("Target.attachToTarget", flatten=True, **target)
+
+    def send(self, method, **params):
+        self.last_id += 1
+        message = {"id": self.last_id, "method": method, "params": params, **self.session}
+        self.chromium.stdin.write(json.dumps(message).encode() + b"\0")
+        self.chromium.stdin.flush()
+        while True:
+            while b"\0" not in self.unread:
+                more = self.chromium.stdout.read1(1 << 20)
+                assert more, "Chromium has stopped"
+                self.unread += more
+            text, self.unread = self.unread.split(b"\0", 1)
+            reply = json.loads(text)
+            if reply.get("id") == self.last_id:
+                assert "error" not in reply, reply
+                return reply["result"]
+
+    def call(self, function, *arguments):
+        """Calls a JavaScript function in the page, and gives its answer."""
+        expression = f"({function})(...{json.dumps(arguments)})"
+        reply = self.send(
+            "Runtime.evaluate", expression=expression, awaitPromise=True, returnByValue=True
+        )
+        assert "exceptionDetails" not in reply, reply["exceptionDetails"]
+        return reply["result"].get("value")
+
+    def wait_for(self, selector, text=""):
+        self.call("""async (selector, text) => {
+          const found = () => [...document.querySelectorAll(selector)].some(it => it.textContent.includes(text))
+          for (let frames = 0; !found(); frames++) {
+            if (frames > 1800) throw new Error(`${selector} ${text} never came`)
+            await new Promise(requestAnimationFrame)
+          }
+        }""", selector, text)
+
+    def resize(self, width, height=800, touch=False):
+        """A touch screen has larger text, and scroll bars that take no room."""
+        self.send("Emulation.setTouchEmulationEnabled", enabled=touch)
+        self.send(
+            "Emulation.setDeviceMetricsOverride",
+            width=width, height=height, deviceScaleFactor=1, mobile=touch,
+        )
+
+    def visit(self, address):
+        self.send("Page.navigate", url=self.origin + address)
+        self.wait_for("#trial")
+
+    def open_receipts(self, name):
+        self.call("""() => document.querySelector("#customers input").select()""")
+        self.send("Input.insertText", text=name)
+        self.wait_for("#customers tbody tr:only-child button", name)
+        self.call("""() => document.querySelector("#customers tbody button").click()""")
+        self.wait_for("#statement h2", name)

@@ -1,0 +1,87 @@
+"""The page as Chromium laid it out. Unlike the DOM, this has each line of text where it's drawn,
+including the labels that a style sheet adds."""
+from dataclasses import dataclass, field
+from typing import NamedTuple
+
+
+class Box(NamedTuple):
+    left: float
+    top: float
+    right: float
+    bottom: float
+
+    @staticmethod
+    def of(x, y, width, height):
+        return Box(x, y, x + width, y + height)
+
+    def spans(self, other):
+        return self.left - 1 <= other.left and other.right <= self.right + 1
+
+
+class Line(NamedTuple):
+    text: str
+    box: Box
+
+
+@dataclass(eq=False)
+class Node:
+    name: str
+    attributes: dict
+    parent: "Node | None"
+    children: list = field(default_factory=list)
+    box: Box | None = None
+    style: dict = field(default_factory=dict)
+    own_lines: list = field(default_factory=list)
+
+    def walk(self):
+        yield self
+        for child in self.children:
+            yield from child.walk()
+
+    def all(self, *names):
+        return [node for node in self.walk() if node.name in names]
+
+    def by_id(self, wanted):
+        return next((node for node in self.walk() if node.attributes.get("id") == wanted), None)
+
+    def lines(self):
+        return [line for node in self.walk() for line in node.own_lines if line.text.strip()]
+
+    def text(self):
+        return " ".join(line.text.strip() for line in self.lines())
+
+    def shows(self, box):
+        """Whether something here, in this box, can be seen whole without scrolling sideways."""
+        if self.style.get("overflow-x", "visible") != "visible" and not self.box.spans(box):
+            return False
+        if self.name in ("dialog", "html"):
+            return self.box.spans(box)
+        return self.parent.shows(box)
+
+
+def read(tab):
+    styles = ["overflow-x", "visibility"]
+    snapshot = tab.send("DOMSnapshot.captureSnapshot", computedStyles=styles)
+    strings, page = snapshot["strings"], snapshot["documents"][0]
+    found, layout, boxes = page["nodes"], page["layout"], page["textBoxes"]
+    nodes = []
+    for name, parent, pairs in zip(found["nodeName"], found["parentIndex"], found["attributes"]):
+        attributes = {strings[key]: strings[value] for key, value in zip(pairs[::2], pairs[1::2])}
+        nodes.append(Node(strings[name].lower(), attributes, nodes[parent] if parent >= 0 else None))
+        if parent >= 0:
+            nodes[parent].children.append(nodes[-1])
+
+    for index, bounds, values in zip(layout["nodeIndex"], layout["bounds"], layout["styles"]):
+        if nodes[index].box is None:
+            nodes[index].box = Box.of(*bounds)
+            nodes[index].style = dict(zip(styles, (strings[value] for value in values)))
+
+    for at, bounds, start, length in zip(
+        boxes["layoutIndex"], boxes["bounds"], boxes["start"], boxes["length"]
+    ):
+        node = nodes[layout["nodeIndex"][at]]
+        units = strings[layout["text"][at]].encode("utf-16-le")[2 * start : 2 * (start + length)]
+        if node.style.get("visibility") != "hidden":
+            node.own_lines.append(Line(units.decode("utf-16-le"), Box.of(*bounds)))
+
+    return nodes[0]
