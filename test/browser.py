@@ -104,3 +104,11 @@ class Tab:
         self.wait_for("#customers tbody tr:only-child button", name)
         self.call("""() => document.querySelector("#customers tbody button").click()""")
         self.wait_for("#statement h2", name)
+
+    def rank_a_hundred(self):
+        self.call("""() => {
+          const page_size = document.querySelector("#customers select:has([value='100'])")
+          page_size.value = "100"
+          page_size.dispatchEvent(new Event("change", { bubbles: true }))
+        }""")
+        self.wait_for("#customers tbody tr:nth-child(11)")

@@ -13,12 +13,11 @@ def label_of(cell, heading):
     value = value_lines(cell)[0].box
     for label in (child for child in cell.children if child.name == "::before"):
         boxes = [line.box for line in label.lines()]
-        is_beside = boxes and boxes[0].top < value.bottom and value.top < boxes[0].bottom
-        if is_beside and all(cell.shows(box) and box.right <= value.left for box in boxes):
+        is_clear = all(box.right <= value.left or box.bottom <= value.top for box in boxes)
+        if boxes and is_clear and all(cell.shows(box) for box in boxes):
             return label.text()
 
-    boxes = [line.box for line in heading.lines()]
-    if boxes and heading.box.spans(value) and all(heading.shows(box) for box in boxes):
+    if heading.lines() and heading.box.spans(value) and heading.box.bottom <= value.top:
         return heading.text()
 
 
@@ -43,5 +42,55 @@ def check_one_receipt(tab):
             ], f"{width} pixels, {touch=}: {seen}"
 
 
+def unlabeled_values(page):
+    for table in page.all("table"):
+        headings, *rows = table.all("tr")
+        for row in rows:
+            cells = row.all("th", "td")
+            is_card = cells[0].box.bottom <= cells[-1].box.top
+
+            # A card's first value is its title.
+            for cell, heading in list(zip(cells, headings.all("th"), strict=True))[is_card:]:
+                name = heading.attributes["aria-label"]
+                if label_of(cell, heading) != name:
+                    yield f"{table.attributes['aria-label']}: a value of {name} has no label"
+
+
+RULES = [unlabeled_values]
+
+# These have the longest names, rates and sums. With a customer's name, it's their receipts.
+SCENES = [
+    ("/?to=el_salvador,guatemala,philippines&bank_fee=50&cash_fee=50&wallet_fee=50", None),
+    ("/?to=nigeria&amounts=2000-5000", "Amaka Eze"),
+    ("/?to=vietnam&amounts=2000-5000", "Thuy Bui"),
+    ("/", "Rosa Bonilla"),
+]
+
+# A layout is at its tightest just before it gives way to another.
+EDGES = [416, 544, 768, 769, 834, 835, 849, 850, 959, 960, 1231, 1232]
+WIDTHS = sorted({*range(320, 1400, 50), *EDGES})
+
+
+def check_every_width(tab):
+    faults = {}
+    for address, name in SCENES:
+        tab.visit(address)
+        if name:
+            tab.open_receipts(name)
+        else:
+            tab.rank_a_hundred()
+        for touch in (True, False):
+            for width in WIDTHS:
+                tab.resize(width, touch=touch)
+                page = drawn.read(tab)
+                page = page.by_id("statement") if name else page
+                assert len(page.all("table")) == (1 if name else 3)
+                for fault in (fault for rule in RULES for fault in rule(page)):
+                    faults.setdefault(fault, set()).add(width)
+
+    assert not faults, "\n".join(f"{fault}, at {sorted(at)}" for fault, at in faults.items())
+
+
 with open_tab() as tab:
     check_one_receipt(tab)
+    check_every_width(tab)
