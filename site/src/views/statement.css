@@ -2,7 +2,10 @@
 h2 { margin: 0; font: 700 1.9rem var(--font-heading); }
 .loss { font-weight: 700; color: var(--lost); }
 
-/* Between the cards and the full table, as on a phone that's on its side, the cells close up. */
-@media (48rem < width < 77rem) {
-  .lines :global(:is(th, td)) { padding-inline: 0.25rem; font-size: 0.8rem; white-space: normal; }
+/* Between the cards and the full table, as on a phone that's on its side, the cells close up. The
+   table turns into cards by its own width, and a card's padding is where its labels go. */
+@media (width < 77rem) {
+  @container (width > 48rem) {
+    .lines :global(:is(th, td)) { padding-inline: 0.25rem; font-size: 0.8rem; white-space: normal; }
+  }
 }
