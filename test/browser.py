@@ -94,6 +94,28 @@ class Tab:
             width=width, height=height, deviceScaleFactor=1, mobile=touch,
         )
 
+    def set_theme(self, scheme, is_forced=False):
+        """`scheme` is "light" or "dark". A high-contrast theme forces its own colors on the page."""
+        self.send("Emulation.setEmulatedMedia", features=[
+            {"name": "prefers-color-scheme", "value": scheme},
+            {"name": "forced-colors", "value": "active" if is_forced else "none"},
+        ])
+
+    def colors_in(self, boxes):
+        """The colors of each box's pixels in a picture of the window, with the commonest first."""
+        found = self.call("""async (png, boxes) => {
+          const picture = await createImageBitmap(new Blob([Uint8Array.from(atob(png), it => it.charCodeAt(0))]))
+          const canvas = new OffscreenCanvas(picture.width, picture.height).getContext("2d", { willReadFrequently: true })
+          canvas.drawImage(picture, 0, 0)
+          return boxes.map(box => {
+            const [left, top, right, bottom] = box.map(Math.round), counts = new Map()
+            const { data } = canvas.getImageData(left, top, right - left || 1, bottom - top || 1)
+            for (const pixel of new Uint32Array(data.buffer)) counts.set(pixel, (counts.get(pixel) ?? 0) + 1)
+            return [...counts.keys()].sort((a, b) => counts.get(b) - counts.get(a))
+          })
+        }""", self.send("Page.captureScreenshot")["data"], boxes)
+        return [[tuple(pixel.to_bytes(4, "little")[:3]) for pixel in pixels] for pixels in found]
+
     def visit(self, address):
         self.send("Page.navigate", url=self.origin + address)
         self.wait_for("#trial")

@@ -14,6 +14,10 @@ class Box(NamedTuple):
     def of(x, y, width, height):
         return Box(x, y, x + width, y + height)
 
+    def is_visible(self):
+        """Whether it's sure to cover a whole pixel."""
+        return min(self.right - self.left, self.bottom - self.top) >= 2
+
     def spans(self, other):
         return self.left - 1 <= other.left and other.right <= self.right + 1
 
