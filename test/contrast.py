@@ -25,6 +25,10 @@ def legibility(tab, lines):
     return [max(contrast(colors[0], it) for it in colors) for colors in tab.colors_in(boxes)]
 
 
+def canvas_color(tab, page):
+    return tab.colors_in([page.all("h2")[0].box])[0][0]
+
+
 def check_kenya_by_cash(tab, scheme):
     tab.set_theme(scheme, is_forced=True)
     tab.visit("/?to=kenya&by=cash")
@@ -36,7 +40,7 @@ def check_kenya_by_cash(tab, scheme):
     for button in chosen:
         assert min(legibility(tab, button.lines())) >= 4.5, f"{scheme}: can't read {button.text()}"
 
-    [[canvas, *_]] = tab.colors_in([page.all("h1")[0].box])
+    canvas = canvas_color(tab, page)
     panels = "amounts seasons destinations methods rhythms customers choice-losses destination-losses"
     for panel in panels.split():
         bars = [it.box for it in page.by_id(panel).all("i") if it.box.is_visible()]
@@ -45,7 +49,76 @@ def check_kenya_by_cash(tab, scheme):
             assert contrast(color, canvas) >= 3, f"{scheme}: a bar in #{panel} doesn't show"
 
 
+def lost_marks(tab, marks, page):
+    """Each mark has to keep its series' color, as its key does, and that has to stand out."""
+    nodes = {node.key: node for node in page.walk()}
+    canvas = canvas_color(tab, page)
+    for (node, color), seen in zip(marks, tab.colors_in([nodes[it.key].box for it, _ in marks])):
+        if color not in seen or contrast(color, canvas) < 3:
+            yield f"a column, bar or key in {node.place()} doesn't show in its color"
+
+
+def legibility_by_node(tab, page):
+    """Goes by the first line of each piece of text."""
+    nodes = [node for node in page.walk() if node.own_lines and node.lines()]
+    return dict(zip(nodes, legibility(tab, [node.lines()[0] for node in nodes])))
+
+
+def plain_choices(tab, page):
+    """What's chosen has to be edged or filled in a strong color that the other choices haven't."""
+    def state(button):
+        return button.attributes.get("aria-pressed") or button.attributes.get("aria-current")
+
+    buttons = [it for it in page.all("button") if state(it) and it.box]
+    boxes = (it.box for it in buttons)
+    edges = tab.colors_in([(left + 8, top, right - 8, top + 3) for left, top, right, _ in boxes])
+    usual = {color for it, colors in zip(buttons, edges) if state(it) == "false" for color in colors}
+    canvas = canvas_color(tab, page)
+    for button, (color, *_) in zip(buttons, edges):
+        if state(button) != "false" and (color in usual or contrast(color, canvas) < 3):
+            yield f"what's chosen in {button.place()} doesn't stand out"
+
+
+# With a customer's name, it's their receipts.
+SCENES = [
+    ("/", None),
+    ("/?to=kenya,mexico&by=cash,bank&amounts=100-499&cap=3", None),
+    ("/", "Benjie Pascual"),
+]
+
+
+def check_against_ordinary_screen(tab, scheme):
+    """All that shows on an ordinary screen has to show in high contrast."""
+    faults = set()
+    for address, name in SCENES:
+        def read():
+            page = drawn.read(tab)
+            return page.by_id("statement") if name else page
+
+        tab.set_theme(scheme)
+        tab.visit(address)
+        if name:
+            tab.open_receipts(name)
+        page = read()
+        assert page.all("table")[-1].box.bottom < WINDOW[1] - 200
+        marks = drawn.marks(tab, page)
+        shown = {node.key for node, ratio in legibility_by_node(tab, page).items() if ratio > 1.5}
+        assert len(marks) >= (3 if name else 100) and len(shown) > 100
+
+        tab.set_theme(scheme, is_forced=True)
+        page = read()
+        faults.update(lost_marks(tab, marks, page), plain_choices(tab, page))
+        ratios = legibility_by_node(tab, page)
+        assert shown <= {node.key for node in ratios}
+        for node, ratio in ratios.items():
+            if node.key in shown and ratio < 4.5:
+                faults.add(f"can't read {node.text()!r} in {node.place()}")
+
+    assert not faults, f"{scheme}:\n" + "\n".join(sorted(faults))
+
+
 with open_tab() as tab:
     tab.resize(*WINDOW)
     for scheme in ("light", "dark"):
         check_kenya_by_cash(tab, scheme)
+        check_against_ordinary_screen(tab, scheme)

@@ -1,5 +1,6 @@
 """The page as Chromium laid it out. Unlike the DOM, this has each line of text where it's drawn,
 including the labels that a style sheet adds."""
+import re
 from dataclasses import dataclass, field
 from typing import NamedTuple
 
@@ -32,6 +33,8 @@ class Node:
     name: str
     attributes: dict
     parent: "Node | None"
+    # This stays the same when the page is laid out again.
+    key: tuple
     children: list = field(default_factory=list)
     box: Box | None = None
     style: dict = field(default_factory=dict)
@@ -47,6 +50,13 @@ class Node:
 
     def by_id(self, wanted):
         return next((node for node in self.walk() if node.attributes.get("id") == wanted), None)
+
+    def place(self):
+        """The nearest id or tag that says where on the page this is."""
+        if self.name in ("aside", "header", "main", "body"):
+            return self.name
+        own = self.attributes.get("id", "")
+        return f"#{own}" if own and not own.startswith("column-") else self.parent.place()
 
     def lines(self):
         return [line for node in self.walk() for line in node.own_lines if line.text.strip()]
@@ -64,16 +74,20 @@ class Node:
 
 
 def read(tab):
-    styles = ["overflow-x", "visibility"]
+    styles = ["background-color", "box-shadow", "overflow-x", "visibility"]
     snapshot = tab.send("DOMSnapshot.captureSnapshot", computedStyles=styles)
     strings, page = snapshot["strings"], snapshot["documents"][0]
     found, layout, boxes = page["nodes"], page["layout"], page["textBoxes"]
     nodes = []
-    for name, parent, pairs in zip(found["nodeName"], found["parentIndex"], found["attributes"]):
+    for name, above, pairs, number in zip(
+        found["nodeName"], found["parentIndex"], found["attributes"], found["backendNodeId"]
+    ):
+        name, parent = strings[name].lower(), nodes[above] if above >= 0 else None
         attributes = {strings[key]: strings[value] for key, value in zip(pairs[::2], pairs[1::2])}
-        nodes.append(Node(strings[name].lower(), attributes, nodes[parent] if parent >= 0 else None))
-        if parent >= 0:
-            nodes[parent].children.append(nodes[-1])
+        key = (*parent.key, name) if name.startswith("::") else (number,)
+        nodes.append(Node(name, attributes, parent, key))
+        if parent:
+            parent.children.append(nodes[-1])
 
     for index, bounds, values in zip(layout["nodeIndex"], layout["bounds"], layout["styles"]):
         if nodes[index].box is None:
@@ -89,3 +103,19 @@ def read(tab):
             node.own_lines.append(Line(units.decode("utf-16-le"), Box.of(*bounds)))
 
     return nodes[0]
+
+
+def marks(tab, page):
+    """Whatever is painted in a series' color, with that color: the columns, bars, strips and keys."""
+    series = tab.call("""names => names.map(name => {
+      const probe = document.body.appendChild(document.createElement("i"))
+      probe.style.color = `var(--${name})`
+      const color = getComputedStyle(probe).color
+      probe.remove()
+      return color
+    })""", ["fee", "markup", "lost", "bank", "cash", "wallet"])
+    return [
+        (node, tuple(map(int, re.findall(r"\d+", color))))
+        for node in page.walk() if node.style and node.name != "#text" and node.box.is_visible()
+        for color in series if color in node.style["background-color"] + node.style["box-shadow"]
+    ]
