@@ -84,6 +84,21 @@ main { display: grid; grid-template-columns: minmax(0, 1fr); gap: 1.25rem; align
 .choice:hover { background: var(--grid); }
 .choice[aria-pressed="true"] { background: var(--panel); box-shadow: inset 0 0 0 1.5px var(--foreground); }
 
+/* A high-contrast theme drops backgrounds, but these ones are the data. */
+.bar, .stacks i, .track, .key::before { forced-color-adjust: none; }
+
+@media (forced-colors: active) {
+  /* The look would fill a chosen button, which would hide its bar, so it gets a thick edge. */
+  .choice[aria-pressed="true"], button[aria-current="page"] {
+    forced-color-adjust: none;
+    border-color: Highlight;
+    color: CanvasText;
+    background: Canvas;
+    box-shadow: inset 0 0 0 3px Highlight;
+  }
+  button:disabled { opacity: 1; }
+}
+
 /* The line that names the selection mustn't cover the end of the page, or what Tab reaches. */
 @media (width < 60rem) {
   .page { padding-bottom: 5.5rem; }

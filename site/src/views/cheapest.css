@@ -13,6 +13,7 @@
   text-indent: 0.45rem;
   font-size: 0.78rem;
   line-height: 1.6rem;
+  color: var(--foreground);
   background: color-mix(in srgb, var(--series) 38%, var(--panel));
   box-shadow: inset 3px 0 var(--series);
   transition: left 0.2s, width 0.2s;
