@@ -84,6 +84,7 @@ class Tab:
             if (frames > 1800) throw new Error(`${selector} ${text} never came`)
             await new Promise(requestAnimationFrame)
           }
+          document.getAnimations().forEach(it => it.finish())
         }""", selector, text)
 
     def resize(self, width, height=800, touch=False):
@@ -115,6 +116,13 @@ class Tab:
           })
         }""", self.send("Page.captureScreenshot")["data"], boxes)
         return [[tuple(pixel.to_bytes(4, "little")[:3]) for pixel in pixels] for pixels in found]
+
+    def print_to_pdf(self, paper, backgrounds=False):
+        """`paper` is its width and height in inches."""
+        pdf = self.send(
+            "Page.printToPDF", paperWidth=paper[0], paperHeight=paper[1], printBackground=backgrounds
+        )
+        return base64.b64decode(pdf["data"])
 
     def visit(self, address):
         self.send("Page.navigate", url=self.origin + address)
