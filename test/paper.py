@@ -4,6 +4,7 @@ import re
 import zlib
 from collections import Counter
 
+import drawn
 from browser import open_tab
 
 LETTER, A4 = (8.5, 11), (8.27, 11.69)
@@ -68,7 +69,64 @@ def check_two_customers(tab):
         assert not blank, f"{name}'s sheets {blank} are blank"
 
 
+def faults_on_paper(tab, paper, part):
+    """Every mark on the screen has to print, background graphics or not, and no sheet is blank."""
+    marks = drawn.marks(tab, drawn.read(tab).by_id(part) if part else drawn.read(tab))
+    on_screen = Counter(fill_of(node) for node, _ in marks)
+    assert on_screen
+    pdf = tab.print_to_pdf(paper)
+    printed, with_backgrounds = filled_shapes(pdf), filled_shapes(tab.print_to_pdf(paper, True))
+    for color, count in on_screen.items():
+        if printed[color] < max(count, with_backgrounds[color]):
+            yield f"{printed[color]} of {max(count, with_backgrounds[color])} marks in {color} print"
+    if blank := blank_sheets(pdf):
+        yield f"sheets {blank} are blank"
+
+
+def fill_of(mark):
+    """A color is written as rgb(47, 98, 196), or if it's a mix as color(srgb 0.69 0.76 0.9)."""
+    color = mark.style["background-color"]
+    scale = 255 if color.startswith("color") else 1
+    return tuple(round(scale * float(part)) for part in re.findall(r"[\d.]+", color))
+
+
+# With a customer's name, it's their receipts.
+SCENES = [
+    ("/", None),
+    ("/?to=kenya,mexico&by=cash,bank&amounts=100-499&cap=3", None),
+    ("/?to=india&by=wallet", None),
+    ("/", "Benjie Pascual"),
+    ("/?to=nigeria&amounts=2000-5000", "Amaka Eze"),
+]
+
+
+def check_against_screen(tab):
+    faults = []
+    for address, name in SCENES:
+        tab.visit(address)
+        if name:
+            tab.open_receipts(name)
+        for paper in (LETTER, A4, LETTER[::-1]):
+            found = faults_on_paper(tab, paper, name and "statement")
+            faults += [f"{name or address} on {paper}: {fault}" for fault in found]
+
+    assert not faults, "\n".join(faults)
+
+
+def check_every_ending(tab):
+    """Wherever on a sheet the last line falls, the space below it mustn't start another."""
+    for name in (None, "Benjie Pascual"):
+        tab.visit("/?to=philippines")
+        if name:
+            tab.open_receipts(name)
+        for height in (8 + tenths / 10 for tenths in range(0, 40, 2)):
+            blank = blank_sheets(tab.print_to_pdf((8.5, height)))
+            assert not blank, f"on {height} inches, {name or 'the page'} has blank sheets {blank}"
+
+
 with open_tab() as tab:
     tab.resize(1360)
     check_kenya(tab)
     check_two_customers(tab)
+    check_against_screen(tab)
+    check_every_ending(tab)
