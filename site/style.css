@@ -82,12 +82,12 @@ main { display: grid; grid-template-columns: minmax(0, 1fr); gap: 1.25rem; align
 .bar i { background: var(--series); transition: width 0.25s; }
 
 .choice:hover { background: var(--grid); }
-.choice[aria-pressed="true"] { background: var(--panel); box-shadow: inset 0 0 0 1.5px var(--foreground); }
+.choice[aria-pressed="true"] { color: var(--foreground); background: var(--panel); box-shadow: inset 0 0 0 1.5px var(--foreground); }
 
-/* A high-contrast theme drops backgrounds, but these ones are the data. */
-.bar, .stacks i, .track, .key::before { forced-color-adjust: none; }
+/* A high-contrast theme and a printer both drop backgrounds, but these ones are the data. */
+.bar, .stacks i, .track, .key::before { forced-color-adjust: none; print-color-adjust: exact; }
 
-@media (forced-colors: active) {
+@media screen and (forced-colors: active) {
   /* The look would fill a chosen button, which would hide its bar, so it gets a thick edge. */
   .choice[aria-pressed="true"], button[aria-current="page"] {
     forced-color-adjust: none;
@@ -112,6 +112,18 @@ main { display: grid; grid-template-columns: minmax(0, 1fr); gap: 1.25rem; align
 @media (width >= 76rem) {
   .masthead { display: grid; grid-template-columns: auto 1fr; align-items: center; column-gap: 3rem; }
   .masthead .eyebrow { grid-column: 1 / -1; }
+}
+
+@media print {
+  /* A grid's rows overlap or overrun when they're split between sheets. */
+  .page, main { display: block; }
+  .page > aside, main > :not(dialog) { margin-top: 1.25rem; }
+  #amounts, #curves, .pair > * { break-inside: avoid; }
+
+  /* Space after the last line could start a blank sheet, as would the page behind the receipts. */
+  .page, #statement { padding-bottom: 0; }
+  .page:has(#statement) { visibility: hidden; height: 0; overflow: hidden; }
+  #statement { visibility: visible; }
 }
 
 @media (prefers-reduced-motion: reduce) {

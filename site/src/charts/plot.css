@@ -3,6 +3,8 @@
   grid-template: var(--plot-height, 12rem) 1.5rem / var(--axis-width) minmax(0, 1fr);
   padding: 0.75rem var(--axis-overhang) 0 0;
   container-type: inline-size;
+  break-inside: avoid;
+  print-color-adjust: exact;
 }
 .plot > div { position: relative; }
 .up, .across { font-size: clamp(0.6rem, 3cqi, 0.72rem); line-height: 1; }

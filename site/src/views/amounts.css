@@ -3,7 +3,7 @@
 .after { right: 0; border-left: 2px solid var(--foreground); }
 .thumbs { margin: 0 var(--axis-overhang) 0 var(--axis-width); }
 
-@media (forced-colors: active) {
+@media screen and (forced-colors: active) {
   /* The columns that aren't chosen are hatched, since faded ones would be too faint. */
   .veil {
     forced-color-adjust: none;
