@@ -94,3 +94,20 @@ test "two customers who paid the same share are shown the same percentage" {
   test_tabs.wait(1s)
   expect top_row(tab)[3..6] == ["$220", "$9.79", "4.5%"]
 }
+
+test "on a tablet, the ranking shows its losses and its whole bars without scrolling sideways" {
+  set_time_limit(120s)
+  tab = open_tab("/")
+  for width in [770, 960, 1024, 1100] {
+    tab.resize(width, 768)
+    expect not tab.overflows_horizontally(css("html, #customers .data-table"))
+    panel = tab.bounding_box(css("#customers"))
+    lost = tab.bounding_box(css("#customers td", text: "$275.30"))
+    expect lost.x + lost.width <= panel.x + panel.width
+
+    // Each bar ends with its markup.
+    starts = tab.bounding_boxes(css("#customers .bar")).map(it => it.x)
+    ends = tab.bounding_boxes(css("#customers .bar .markup")).map(it => it.x + it.width)
+    expect starts[0] == starts[1] == starts[2] and lost.x > ends[0] > ends[1] > ends[2]
+  }
+}
