@@ -56,7 +56,23 @@ def unlabeled_values(page):
                     yield f"{table.attributes['aria-label']}: a value of {name} has no label"
 
 
-RULES = [unlabeled_values]
+def cut_off_values(page):
+    for table in page.all("table"):
+        name = table.attributes["aria-label"]
+        if not table.parent.shows(table.box):
+            yield f"{name} has to be scrolled sideways"
+        for cell in table.all("th", "td"):
+            boxes = [line.box for line in cell.lines()] + [bar.box for bar in cell.all("i")]
+            if not all(cell.box.spans(box) and cell.shows(box) for box in boxes):
+                yield f"{name}: a value or a bar is cut off, or spills out of its cell"
+
+        # Bars can be compared only if they have the same room.
+        room = [bar.parent.box.right - bar.parent.box.left for bar in table.all("i")]
+        if room and (max(room) - min(room) > 0.5 or min(room) < 48):
+            yield f"{name}: the bars are squeezed"
+
+
+RULES = [unlabeled_values, cut_off_values]
 
 # These have the longest names, rates and sums. With a customer's name, it's their receipts.
 SCENES = [
