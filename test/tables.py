@@ -83,7 +83,7 @@ SCENES = [
 ]
 
 # A layout is at its tightest just before it gives way to another.
-EDGES = [416, 544, 768, 769, 834, 835, 849, 850, 959, 960, 1231, 1232]
+EDGES = [416, 544, 768, 769, 834, 835, 849, 850, 959, 960, 1087, 1088, 1231, 1232]
 WIDTHS = sorted({*range(320, 1400, 50), *EDGES})
 
 

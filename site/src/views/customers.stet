@@ -86,7 +86,7 @@ pub view Customers() {
       <data_table.Search table={@table} label="Find a customer"/>
       <p class="keys end"><CostKey/></p>
     </div>
-    <data_table.Table table={@table} label="Customers">
+    <data_table.Table table={@table} label="Customers" class="ranks">
       view cell(row, field) { <Cell row={row} field={field}/> }
     </data_table.Table>
     <data_table.Footer table={@table}/>
