@@ -111,3 +111,17 @@ test "on a tablet, the ranking shows its losses and its whole bars without scrol
     expect starts[0] == starts[1] == starts[2] and lost.x > ends[0] > ends[1] > ends[2]
   }
 }
+
+test "on a small phone, each percentage is on one line" {
+  set_time_limit(120s)
+  tab = test_tabs.open_blank_tab()
+  tab.add_touch_screen()
+  tab.visit("/")
+  expect tab.texts(css("#customers .share b"))[0] == "15.8%"
+  for width in [320, 332] {
+    tab.resize(width, 800)
+    one_line = tab.bounding_box(css("#customers td", text: "$275.30")).height
+    shares = tab.bounding_boxes(css("#customers .share b"))
+    expect shares.size == 10 and shares.all(it => it.height < 1.5 * one_line)
+  }
+}
