@@ -38,6 +38,8 @@ class Node:
     children: list = field(default_factory=list)
     box: Box | None = None
     style: dict = field(default_factory=dict)
+    # Its own text, before and after it's broken into lines.
+    source: str = ""
     own_lines: list = field(default_factory=list)
 
     def walk(self):
@@ -98,7 +100,8 @@ def read(tab):
         boxes["layoutIndex"], boxes["bounds"], boxes["start"], boxes["length"]
     ):
         node = nodes[layout["nodeIndex"][at]]
-        units = strings[layout["text"][at]].encode("utf-16-le")[2 * start : 2 * (start + length)]
+        node.source = strings[layout["text"][at]]
+        units = node.source.encode("utf-16-le")[2 * start : 2 * (start + length)]
         if node.style.get("visibility") != "hidden":
             node.own_lines.append(Line(units.decode("utf-16-le"), Box.of(*bounds)))
 

@@ -1,5 +1,7 @@
 #!/usr/bin/env -S python3 -B
 """The tables can be read at any width, on a touch screen and with a desktop's scroll bars."""
+import re
+
 import drawn
 from browser import open_tab
 
@@ -72,7 +74,23 @@ def cut_off_values(page):
             yield f"{name}: the bars are squeezed"
 
 
-RULES = [unlabeled_values, cut_off_values]
+def broken_numbers(page):
+    """No number anywhere is split, and in a table nor is a date, or a rate from its currency."""
+    def numbers(text):
+        return re.findall(r"[−+]?\$?\d(?:[\d,.]*\d)?%?", text)
+
+    for node in page.walk():
+        lines = [line.text for line in node.own_lines]
+        if len(lines) > 1 and numbers(node.source) != numbers("\n".join(lines)):
+            yield f"a number in {node.place()} is broken across lines"
+
+    for cell in page.all("td"):
+        lines = [line.text.strip() for line in value_lines(cell)]
+        if len(lines) > 1 and re.fullmatch(r"\w{3} \d+|[\d,.]+ [A-Z]{3}", " ".join(lines)):
+            yield f"a date or a rate in {cell.place()} is broken across lines"
+
+
+RULES = [unlabeled_values, cut_off_values, broken_numbers]
 
 # These have the longest names, rates and sums. With a customer's name, it's their receipts.
 SCENES = [
