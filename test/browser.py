@@ -6,10 +6,15 @@ import functools
 import http.server
 import json
 import os
+import select
 import shutil
 import subprocess
 import tempfile
 import threading
+import time
+
+# How many seconds to wait for anything.
+PATIENCE = 120
 
 
 class QuietHandler(http.server.SimpleHTTPRequestHandler):
@@ -27,7 +32,8 @@ def open_tab():
         command = [
             os.environ.get("CHROME_PATH") or shutil.which("chromium") or "google-chrome",
             "--headless", "--remote-debugging-pipe", f"--user-data-dir={profile}",
-            "--disable-background-networking", "--force-prefers-reduced-motion",
+            "--disable-background-networking", "--disable-back-forward-cache",
+            "--force-prefers-reduced-motion",
         ]
         if os.geteuid() == 0:
             command.append("--no-sandbox")  # Chromium won't start as root with its sandbox.
@@ -48,25 +54,31 @@ def open_tab():
 class Tab:
     def __init__(self, chromium, origin):
         self.chromium, self.origin = chromium, origin
-        self.unread, self.last_id, self.session = b"", 0, {}
+        self.unread, self.last_id, self.session, self.is_loaded = b"", 0, {}, False
         target = self.send("Target.createTarget", url="about:blank")
         self.session = self.send("Target.attachToTarget", flatten=True, **target)
+        self.send("Page.enable")
+
+    def receive(self):
+        while b"\0" not in self.unread:
+            is_ready, *_ = select.select([self.chromium.stdout], [], [], PATIENCE)
+            more = is_ready and self.chromium.stdout.read1(1 << 20)
+            assert more, "Chromium has stopped answering"
+            self.unread += more
+        text, self.unread = self.unread.split(b"\0", 1)
+        message = json.loads(text)
+        self.is_loaded |= message.get("method") == "Page.loadEventFired"
+        return message
 
     def send(self, method, **params):
         self.last_id += 1
         message = {"id": self.last_id, "method": method, "params": params, **self.session}
         self.chromium.stdin.write(json.dumps(message).encode() + b"\0")
         self.chromium.stdin.flush()
-        while True:
-            while b"\0" not in self.unread:
-                more = self.chromium.stdout.read1(1 << 20)
-                assert more, "Chromium has stopped"
-                self.unread += more
-            text, self.unread = self.unread.split(b"\0", 1)
-            reply = json.loads(text)
-            if reply.get("id") == self.last_id:
-                assert "error" not in reply, reply
-                return reply["result"]
+        while (reply := self.receive()).get("id") != self.last_id:
+            pass
+        assert "error" not in reply, reply
+        return reply["result"]
 
     def call(self, function, *arguments):
         """Calls a JavaScript function in the page, and gives its answer."""
@@ -78,14 +90,13 @@ class Tab:
         return reply["result"].get("value")
 
     def wait_for(self, selector, text=""):
-        self.call("""async (selector, text) => {
-          const found = () => [...document.querySelectorAll(selector)].some(it => it.textContent.includes(text))
-          for (let frames = 0; !found(); frames++) {
-            if (frames > 1800) throw new Error(`${selector} ${text} never came`)
-            await new Promise(requestAnimationFrame)
-          }
-          document.getAnimations().forEach(it => it.finish())
-        }""", selector, text)
+        deadline = time.monotonic() + PATIENCE
+        while not self.call("""(selector, text) =>
+          [...document.querySelectorAll(selector)].some(it => it.textContent.includes(text))
+        """, selector, text):
+            assert time.monotonic() < deadline, f"{selector} {text} never came"
+            time.sleep(0.02)
+        self.call("() => document.getAnimations().forEach(it => it.finish())")
 
     def resize(self, width, height=800, touch=False):
         """A touch screen has larger text, and scroll bars that take no room."""
@@ -125,7 +136,10 @@ class Tab:
         return base64.b64decode(pdf["data"])
 
     def visit(self, address):
+        self.is_loaded = False
         self.send("Page.navigate", url=self.origin + address)
+        while not self.is_loaded:
+            self.receive()
         self.wait_for("#trial")
 
     def open_receipts(self, name):
