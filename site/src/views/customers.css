@@ -1,6 +1,10 @@
-.share { display: inline-grid; grid-template-columns: auto 7rem; align-items: center; gap: 0.5rem; }
+.share { display: inline-grid; grid-template-columns: auto 7rem; align-items: center; gap: 0.5rem; white-space: nowrap; }
 .toolbar { justify-content: space-between; margin-bottom: 0.5rem; }
-.ranks :global(td:not(.numeric)) { white-space: normal; }
+.ranks :global(:is(th span, td:not(.numeric))) { white-space: normal; }
+
+@media (width < 22.5rem) {
+  .share { grid-template-columns: auto 4.5rem; }
+}
 
 /* Between the cards and the full table, the cells close up. */
 @media (48rem < width < 77rem) {

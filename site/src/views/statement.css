@@ -6,6 +6,7 @@ h2 { margin: 0; font: 700 1.9rem var(--font-heading); }
    table turns into cards by its own width, and a card's padding is where its labels go. */
 @media (width < 77rem) {
   @container (width > 48rem) {
-    .lines :global(:is(th, td)) { padding-inline: 0.25rem; font-size: 0.8rem; white-space: normal; }
+    .lines :global(:is(th, td)) { padding-inline: 0.25rem; font-size: 0.8rem; }
+    .lines :global(:is(th span, td:not(.numeric, :first-child))) { white-space: normal; }
   }
 }
