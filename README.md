@@ -10,12 +10,12 @@ A dashboard for a bank that wants to know whether its overseas payments are fair
 - **Try a fairer price** to see what other fees, markups or a cap would cost the bank, and whom they would help.
 - **Where the filters scroll away,** as on a phone, a line at the foot of the window says what's selected, and has Show all.
 
-These need Node 22.15 or later, and some tests need Chromium.
+These need Node 22.15 or later, and some tests need Chromium. The scripts in test/ need Python 3.10 or later too.
 
-    stet run --watch    # serves the page
-    stet test           # runs the tests
-    stet prove          # proves the claims
-    stet release        # writes the site to site/dist
+    stet run --watch       # serves the page
+    stet test --scripts    # runs the tests, and then the scripts
+    stet prove             # proves the claims
+    stet release           # writes the site to site/dist
 
 ## The owner's decisions
 
@@ -62,6 +62,14 @@ Where the ticket was silent:
 - The advice names the method with the largest saving, if that's above zero. In a tie, one that was offered for every transfer wins, and then the order is bank deposit, cash pickup, mobile wallet.
 - If it was offered for every transfer, the advice reads "Sticking to cash pickup would have saved $197.03." Otherwise it reads "Using mobile wallet whenever it was offered (26 of 27 transfers) would have saved $117.23."
 - If no saving is above zero, it's "No single method would have cost less."
+
+## Small screens, high contrast and paper
+
+- **From 320 pixels up, every value in a table is whole, and has its label or its column's heading.** No table scrolls sideways, and no number breaks across lines. Where rows become cards, the day or the customer's name is the card's title, and has no label.
+- From 960 to 1,087 pixels, each bar in "Who pays the most" is under its percentage.
+- **A chart that has bars on an ordinary screen has them in high contrast and on paper,** in the colors of its key.
+- In high contrast, what's chosen has a thick edge in the theme's highlight color. The columns outside the chosen amounts are hatched, and the extra-cost lines of methods that aren't chosen are dashed, where an ordinary screen fades them.
+- Printing needs no background graphics, and no sheet is blank. While a customer's receipts are open, only they are printed. A table prints the page of rows that it shows.
 
 ## The rules, and what's proved
 
@@ -145,6 +153,8 @@ Everything else is only tested:
 - All that's drawn. How plain the dots are was judged from pictures, and the page has been tried only in Chromium.
 
 The page tests read back figures, tables, bars and paths. Some compare them with answers worked out apart from this program, which would have to be worked out again for another sample. Others use model.tests, a plain version in whole cents that shares no pricing, picking or grouping with the page. Those cover all 250 rows of the ranking, one customer's receipts, every customer's advice for the whole year, every destination's quotes, the filters, and the totals, losses and months after each of 120 random choices, with a reload after every tenth. The model also reprices every transfer under 20 random trials, and gives all 250 rows of one trial's table.
+
+The scripts in test/ drive the built page in Chromium, for what a page test can't see. tables.py reads where each label and line is drawn, at 36 widths, on a touch screen and with scroll bars. contrast.py compares the pixels in both high-contrast themes with an ordinary screen's, and paper.py reads the PDF. High contrast has been tried only as Chromium emulates it, and the widths only at the browser's usual font size.
 
 ## Where the brief was silent
 

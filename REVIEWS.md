@@ -1,5 +1,7 @@
 # Reviews
 
+The four bugs below have since been mended, as has the ranking that scrolled sideways, and the owner has answered the question about the advice. README.md has today's rules.
+
 ## 2027-01-08, at b8dc813
 
 Two bugs, both in the layout. No figure was found to be wrong.
