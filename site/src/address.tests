@@ -1,8 +1,7 @@
 import test_tabs { BrowserTab, css, open_tab, wait }
+import ./steps { summary_of }
 
 with test_tabs
-
-fn figures(tab: BrowserTab) -> List<Text> { tab.texts(css(".summary .figure")) }
 
 // The labels of the buttons that are pressed, and then the count and the range of amounts.
 fn choices(tab: BrowserTab) -> List<Text> {
@@ -18,16 +17,16 @@ test "the selection is in the address, and survives one of the page's links and 
   tab.type("From $20", "7")
   tab.type("Up to $5,000", "13")
   expect tab.address() == "/?to=kenya,mexico&by=cash&amounts=100-499"
-  expect figures(tab) == ["$1,991.34", "$2,261.80", "$4,253.14", "$451.25"]
+  expect summary_of(tab) == ["$1,991.34", "$2,261.80", "$4,253.14", "$451.25"]
 
   tab.click("who pays the most")
   tab.reload()
   expect choices(tab) == ["Mexico", "Kenya", "Cash pickup", "467 transfers of $100 to $499"]
-  expect figures(tab) == ["$1,991.34", "$2,261.80", "$4,253.14", "$451.25"]
+  expect summary_of(tab) == ["$1,991.34", "$2,261.80", "$4,253.14", "$451.25"]
   expect tab.value("From $100") == "7" and tab.value("Up to $499") == "13"
 
   tab.click("Show all")
-  expect tab.address() == "/#customers" and figures(tab)[2] == "$56,732.35"
+  expect tab.address() == "/#customers" and summary_of(tab)[2] == "$56,732.35"
 }
 
 test "every link on the page keeps the selection" {
@@ -43,7 +42,7 @@ test "every link on the page keeps the selection" {
 test "what's unknown in an address is ignored, and its amounts are widened" {
   tab = open_tab("/?amounts=110-450&to=kenya,atlantis,kenya&by=pigeon&x=1")
   expect choices(tab) == ["Kenya", "256 transfers of $100 to $499"]
-  expect figures(tab) == ["$924.75", "$1,314.08", "$2,238.83", "$681.15"]
+  expect summary_of(tab) == ["$924.75", "$1,314.08", "$2,238.83", "$681.15"]
   tab.click("Show all")
   expect tab.address() == "/"
 }
@@ -53,7 +52,7 @@ test "amounts that make no sense mean all amounts" {
   amounts = each("500-100", "19-100", "100-5001", "100", "abc", "20-99999999999999999999")
   tab = open_tab("/?to=kenya&amounts={amounts}")
   expect choices(tab) == ["Kenya", "460 transfers of $20 to $5,000"]
-  expect figures(tab) == ["$2,181.73", "$2,800.31", "$4,982.04", "$1,960.74"]
+  expect summary_of(tab) == ["$2,181.73", "$2,800.31", "$4,982.04", "$1,960.74"]
 }
 
 test "an address may select no transfers" {

@@ -2,11 +2,11 @@
 // exact fractions, from the sample's amounts, fees and rates. The rest come from model.tests.
 import test_tabs { css, open_tab }
 import ./rules/market { Destination }
+import ./steps { find_customer, summary_of }
 
 test "the page opens on the whole year's totals" with test_tabs {
   tab = open_tab("/")
-  expect tab.texts(css(".summary .figure"))
-    == ["$23,918.00", "$32,814.35", "$56,732.35", "$12,687.23"]
+  expect summary_of(tab) == ["$23,918.00", "$32,814.35", "$56,732.35", "$12,687.23"]
   expect tab.is_visible("3.6% of what was sent") and tab.is_visible("on 2,538 of 4,265 transfers")
   expect tab.texts(css(".summary b")) == ["$1,591,178.00", "$1,534,445.65"]
 }
@@ -39,8 +39,7 @@ test "whatever is selected in between, Show all brings the page back as it was s
   tab = open_tab("/")
   tab.type("Compare at", "900")
   tab.click("Count the hidden markup")
-  tab.type("Find a customer", "or")
-  test_tabs.wait(1s)
+  find_customer(tab, "or")
   tab.click(css("#customers th button", text: "Lost"))
   tab.type(css("#customers label select:has([value='100'])"), "25")
   tab.type("Day", "100")

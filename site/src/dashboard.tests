@@ -4,6 +4,7 @@ import random { Rng }
 import test_tabs { BrowserTab, css, open_tab }
 import ./model { Priced, write_cents }
 import ./rules/bands { band_count }
+import ./steps { summary_of }
 
 type Choice = destination(Destination) | method(Method) | amounts(Span) | show_all
 
@@ -56,7 +57,7 @@ fn check_losses(tab: BrowserTab, panel: Str, groups: [(Text, List<Priced>)]) {
 }
 
 fn check_panels(tab: BrowserTab, sent: [Priced]) {
-  expect tab.texts(css(".summary .figure")) == model.summary_figures(sent)
+  expect summary_of(tab) == model.summary_figures(sent)
 
   by_destination = Destination.all.map(
     place => ("{place.label}", sent.filter(it => it.transfer.destination == place))

@@ -1,14 +1,7 @@
-import test_tabs { BrowserTab, css, open_blank_tab, open_tab, wait }
+import test_tabs { BrowserTab, css, open_tab, wait }
+import ../steps { open_touch_screen }
 
 with test_tabs
-
-fn open_phone(width: Int) -> BrowserTab {
-  tab = open_blank_tab()
-  tab.add_touch_screen()
-  tab.resize(width, 800)
-  tab.visit("/")
-  tab
-}
 
 // The first column is number 1.
 fn column(panel: Str, number: Int) -> Text { css("{panel} .stacks > :nth-child({number})") }
@@ -17,7 +10,7 @@ fn tips(tab: BrowserTab) -> List<Text> { tab.texts(css("[role=tooltip]")) }
 
 test "a tap shows a column's figures, and on the histogram it selects that bar too" {
   set_time_limit(120s)
-  tab = open_phone(390)
+  tab = open_touch_screen("/", width: 390)
   tab.tap(column("#seasons", 12))
   expect tips(tab)
     == ["Dec: $53,980 by bank deposit, $90,020 by cash pickup, $39,515 by mobile wallet"]
@@ -35,7 +28,7 @@ fn is_tip_on_screen(tab: BrowserTab, width: Int) -> Bool {
 // A strip's segments are left out. A tap on a strip lists the same amounts as break-evens.
 test "a tap brings up every tooltip that a mouse can, alone and wholly on screen" {
   set_time_limit(3m)
-  tab = open_phone(320)
+  tab = open_touch_screen("/", width: 320)
   var tapped = 0
   for panel in ["#seasons", "#amounts"] {
     for number in 1..=tab.count(css("{panel} [data-tip]")) {
@@ -53,7 +46,7 @@ test "a tap brings up every tooltip that a mouse can, alone and wholly on screen
 test "a tapped column's figures stay until the next tap or change of selection" {
   set_time_limit(120s)
   panel = each("#seasons", "#amounts")
-  tab = open_phone(390)
+  tab = open_touch_screen("/", width: 390)
   bar = column(panel, 10)
   tab.tap(bar)
   shown = tips(tab)
@@ -82,7 +75,7 @@ test "a tapped column's figures stay until the next tap or change of selection" 
 
 test "a tapped bar's figures leave the slider and the button in view" {
   set_time_limit(120s)
-  tab = open_phone(390)
+  tab = open_touch_screen("/", width: 390)
 
   // This scrolls the page, which decides whether the figures go above the chart or below it.
   tab.tap(css(each("#amounts h2", "#curves .finding")))
@@ -94,7 +87,7 @@ test "a tapped bar's figures leave the slider and the button in view" {
 
 test "a finger that drags across the histogram selects amounts, and leaves no figures" {
   set_time_limit(120s)
-  tab = open_phone(390)
+  tab = open_touch_screen("/", width: 390)
   tab.tap(column("#amounts", 3))
   expect tips(tab).size == 1
   width = tab.bounding_box(column("#amounts", 8)).width

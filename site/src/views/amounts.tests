@@ -1,4 +1,5 @@
-import test_tabs { BrowserTab, css, open_blank_tab, open_tab }
+import test_tabs { BrowserTab, css, open_tab }
+import ../steps { open_touch_screen, summary_of }
 
 with test_tabs
 
@@ -28,7 +29,7 @@ test "a drag selects the bands that it covers, even backward, and stops when it'
   tab.pointer_up()
   tab.point_at(css("#brush"), middle_of(tab, 15), 40.0)
   expect shown_range(tab) == "$100 to $199"
-  expect tab.texts(css(".summary .figure")) == ["$7,167.04", "$3,868.78", "$11,035.82", "$2,784.81"]
+  expect summary_of(tab) == ["$7,167.04", "$3,868.78", "$11,035.82", "$2,784.81"]
   expect tab.value("From $100") == "7" and tab.value("Up to $199") == "9"
   tab.click("All amounts")
   expect shown_range(tab) == "$20 to $5,000" and tab.value("From $20") == "0"
@@ -47,9 +48,7 @@ test "a drag past the edge stops at the last band, and Escape takes it back" {
 
 test "a second finger is ignored, and an interrupted touch changes nothing" {
   set_time_limit(120s)
-  tab = open_blank_tab()
-  tab.add_touch_screen()
-  tab.visit("/")
+  tab = open_touch_screen("/")
   tab.finger_down(css("#brush"), middle_of(tab, 7), 40.0)
   tab.finger_move(css("#brush"), middle_of(tab, 9), 40.0)
   tab.finger_down(css("#brush"), middle_of(tab, 20), 40.0, finger: 2)
@@ -60,9 +59,7 @@ test "a second finger is ignored, and an interrupted touch changes nothing" {
 
 test "a tap selects one band, but not until the finger lifts" {
   set_time_limit(120s)
-  tab = open_blank_tab()
-  tab.add_touch_screen()
-  tab.visit("/")
+  tab = open_touch_screen("/")
   tab.finger_down(css("#brush"), middle_of(tab, 7), 40.0)
   expect shown_range(tab) == "$20 to $5,000"
   tab.finger_up()

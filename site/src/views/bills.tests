@@ -2,14 +2,11 @@ import test_tabs { BrowserTab, css, open_tab }
 import text_search
 import ../model
 import ../sample/records { invent_ledger }
+import ../steps { all_rows_in, rows_in, turn_to }
 
 with test_tabs
 
 fn heads(tab: BrowserTab) -> List<Text> { tab.texts(css("#bills .heads b")) }
-
-fn rows(tab: BrowserTab) -> List<Text> { tab.texts(css("#bills tbody tr")) }
-
-fn turn_to(tab: BrowserTab, page: Int) { tab.click(css("#bills [aria-label='Page {page}']")) }
 
 test "a cap of 3 helps 203 customers, and Rosa Mendoza most" {
   tab = open_tab("/")
@@ -18,16 +15,16 @@ test "a cap of 3 helps 203 customers, and Rosa Mendoza most" {
   expect tab.is_visible(
     "203 pay less, 0 pay more and 47 pay the same, over their selected transfers."
   )
-  expect rows(tab)[0] == "Rosa Mendoza $519.51 $144.23 −$375.28"
+  expect rows_in(tab, "#bills")[0] == "Rosa Mendoza $519.51 $144.23 −$375.28"
 }
 
 test "no fees and a markup of 4 help Bola Okafor most, and Rohan Shah least" {
   prices = ["bank", "cash", "wallet"].map(method => "{method}_fee=0&{method}_markup=4")
   tab = open_tab("/?{prices.join("&")}")
   expect heads(tab) == ["106", "144", "0"]
-  expect rows(tab)[0] == "Bola Okafor $450.67 $113.80 −$336.87"
-  turn_to(tab, 25)
-  expect rows(tab).last() == "Rohan Shah $163.56 $496.06 +$332.50"
+  expect rows_in(tab, "#bills")[0] == "Bola Okafor $450.67 $113.80 −$336.87"
+  turn_to(tab, "#bills", 25)
+  expect rows_in(tab, "#bills").last() == "Rohan Shah $163.56 $496.06 +$332.50"
 }
 
 test "a customer is judged on just their selected transfers" {
@@ -35,7 +32,8 @@ test "a customer is judged on just their selected transfers" {
   expect tab.is_visible(
     "1 pays less, 0 pay more and 0 pay the same, over their selected transfers."
   )
-  expect rows(tab).size == 1 and rows(tab)[0].ends_with(" $38.66 $25.00 −$13.66")
+  expect rows_in(tab, "#bills").size == 1
+    and rows_in(tab, "#bills")[0].ends_with(" $38.66 $25.00 −$13.66")
 }
 
 test "the table sorts by another column, and a new trial or selection goes back to its top" {
@@ -44,10 +42,10 @@ test "the table sorts by another column, and a new trial or selection goes back 
   dearest = tab.texts(css("#bills tbody tr > :nth-child(2)"))
   expect dearest == dearest.sorted().reversed() and dearest[0] != dearest[9]
 
-  turn_to(tab, 2)
+  turn_to(tab, "#bills", 2)
   tab.type("Cap", "4")
   expect tab.texts(css("#bills tbody tr > :nth-child(2)")) == dearest
-  turn_to(tab, 2)
+  turn_to(tab, "#bills", 2)
   tab.click("Mexico")
   expect tab.texts(css("#bills [aria-current=page]")) == ["1"]
 }
@@ -70,12 +68,6 @@ test "every row and its place agrees with the plain model, and ties go by name" 
 
   ranking.sort()
   tab = open_tab("/?bank_fee=12&wallet_markup=1")
-  tab.type(css("#bills label select:has([value='100'])"), "100")
-  var shown = List<Text>()
-  for page in 1..=3 {
-    turn_to(tab, page)
-    shown += rows(tab)
-  }
-
-  expect shown == ranking.map(it => it.2) and ranking.count(it => it.0 == 0) > 10
+  expect all_rows_in(tab, "#bills") == ranking.map(it => it.2)
+    and ranking.count(it => it.0 == 0) > 10
 }

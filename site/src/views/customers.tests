@@ -1,6 +1,7 @@
 import test_tabs { BrowserTab, css, open_tab }
 import ../model { Priced }
 import ../sample/records { invent_ledger }
+import ../steps { all_rows_in, find_customer, open_touch_screen }
 
 with test_tabs
 
@@ -11,8 +12,7 @@ test "customers are ranked by the share that they paid, or by any other column" 
   expect top_row(tab) == ["Bola Okafor", "Nigeria", "53", "$2,845", "$450.67", "15.8%", "$275.30"]
   for _ in 0..2 { tab.click(css("#customers th button", text: "Lost")) }
   expect top_row(tab) == ["Makena Odhiambo", "Kenya", "52", "$5,290", "$524.33", "9.9%", "$328.75"]
-  tab.type("Find a customer", "ines ortega")
-  test_tabs.wait(1s)
+  find_customer(tab, "ines ortega")
   expect top_row(tab)[0] == "Inés Ortega"
 }
 
@@ -41,14 +41,7 @@ test "every row of the ranking, and its place, agrees with the plain model" {
 
   ranking.sort_by(((share, _)) => -share)
   tab = open_tab("/")
-  tab.type(css("#customers label select:has([value='100'])"), "100")
-  var shown = List<Text>()
-  for page in 1..=3 {
-    tab.click(css("#customers [aria-label='Page {page}']"))
-    shown += tab.texts(css("#customers tbody tr"))
-  }
-
-  expect shown == ranking.map(((_, row)) => row)
+  expect all_rows_in(tab, "#customers") == ranking.map(((_, row)) => row)
 }
 
 test "a row's bar splits that customer's cost into fee and markup" {
@@ -61,8 +54,7 @@ test "a row's bar splits that customer's cost into fee and markup" {
 
 test "a row names only the destinations that are selected" {
   tab = open_tab("/")
-  tab.type("Find a customer", "Jorge Morales")
-  test_tabs.wait(1s)
+  find_customer(tab, "Jorge Morales")
   expect top_row(tab)[1] == "Guatemala, Mexico"
   tab.click("Mexico")
   expect top_row(tab)[1] == "Mexico"
@@ -70,8 +62,7 @@ test "a row names only the destinations that are selected" {
 
 test "a search outlasts a selection that matches nothing" {
   tab = open_tab("/")
-  tab.type("Find a customer", "Rao")
-  test_tabs.wait(1s)
+  find_customer(tab, "Rao")
   for choice in ["India", "Mobile wallet"] { tab.click(choice) }
   expect tab.count(css("#customers")) == 0
   tab.click("Mobile wallet")
@@ -83,15 +74,13 @@ test "two customers who paid the same share are shown the same percentage" {
   tab = open_tab("/")
   tab.type("From $20", "9")
   tab.type("Up to $5,000", "9")
-  tab.type("Find a customer", customers[3].name)
-  test_tabs.wait(1s)
+  find_customer(tab, customers[3].name)
 
   // Both paid exactly 4.45%.
   expect top_row(tab)[3..6] == ["$660", "$29.37", "4.5%"]
   tab.type("Up to $199", "10")
   tab.click("Mobile wallet")
-  tab.type("Find a customer", customers[44].name)
-  test_tabs.wait(1s)
+  find_customer(tab, customers[44].name)
   expect top_row(tab)[3..6] == ["$220", "$9.79", "4.5%"]
 }
 
@@ -114,9 +103,7 @@ test "on a tablet, the ranking shows its losses and its whole bars without scrol
 
 test "on a small phone, each percentage is on one line" {
   set_time_limit(120s)
-  tab = test_tabs.open_blank_tab()
-  tab.add_touch_screen()
-  tab.visit("/")
+  tab = open_touch_screen("/")
   expect tab.texts(css("#customers .share b"))[0] == "15.8%"
   for width in [320, 332] {
     tab.resize(width, 800)

@@ -1,9 +1,8 @@
 import test_tabs { BrowserTab, css, open_tab }
 import ../rules/trial { Field }
+import ../steps { headline_of, summary_of }
 
 with test_tabs
-
-fn headline_of(tab: BrowserTab) -> Text { tab.texts(css("#trial .headline")).join("") }
 
 // The fees, the markup, the total cost, what was lost and the share over 3%.
 fn as_charged(tab: BrowserTab) -> List<Text> { tab.texts(css(".figures td:nth-child(2)")) }
@@ -26,7 +25,7 @@ test "an empty trial changes nothing, and a cap of 3 leaves no transfer over 3%"
     "Every month As charged 3.1% On trial 2.5%",
     "Now and then As charged 2.4% On trial 2.2%",
   ]
-  expect tab.texts(css(".summary .figure"))[2] == "$56,732.35"
+  expect summary_of(tab)[2] == "$56,732.35"
 }
 
 test "no fees and a markup of 4 gain the bank money, except in El Salvador" {

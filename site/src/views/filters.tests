@@ -1,6 +1,7 @@
 import test_tabs { css, open_tab }
 import ../model
 import ../sample/records { invent_ledger }
+import ../steps { summary_of }
 
 with test_tabs
 
@@ -16,7 +17,7 @@ test "a destination narrows the totals and the methods, but not its own list" {
   tab = open_tab("/")
   before = tab.texts(css("#destinations b"))
   tab.click("India")
-  expect tab.texts(css(".summary .figure")) == ["$1,874.47", "$2,950.40", "$4,824.87", "$1,019.44"]
+  expect summary_of(tab) == ["$1,874.47", "$2,950.40", "$4,824.87", "$1,019.44"]
   expect tab.texts(css("#methods b")) == ["1.6%", "2.8%", "none"]
   expect tab.texts(css("#destinations b")) == before
   tab.click("India")
@@ -26,7 +27,7 @@ test "a destination narrows the totals and the methods, but not its own list" {
 test "choices combine, and a method that's filtered out is still an alternative" {
   tab = open_tab("/")
   for choice in ["India", "Kenya", "Cash pickup"] { tab.click(choice) }
-  expect tab.texts(css(".summary .figure")) == ["$1,466.04", "$2,776.18", "$4,242.22", "$2,266.53"]
+  expect summary_of(tab) == ["$1,466.04", "$2,776.18", "$4,242.22", "$2,266.53"]
   tab.click("Show all")
   expect tab.is_visible("4,265 transfers") and tab.count(css("aside [aria-pressed=true]")) == 0
 }

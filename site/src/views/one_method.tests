@@ -1,14 +1,9 @@
-import test_tabs { BrowserTab, css, open_tab, wait }
+import test_tabs { BrowserTab, css, open_tab }
 import ../model
 import ../sample/records { invent_ledger }
+import ../steps { open_receipts, open_touch_screen }
 
 with test_tabs
-
-fn open_receipts(tab: BrowserTab, name: Str) {
-  tab.type("Find a customer", name)
-  wait(1s)
-  tab.click(css("#customers tbody button", text: name))
-}
 
 // The total cost, each method with its figure, and the advice.
 fn shown(tab: BrowserTab) -> List<Text> {
@@ -158,9 +153,7 @@ test "the advice is whole on a phone, and above the table" {
     ("/?to=el_salvador", "Rosa Bonilla"),
     ("/?to=guatemala&cap=1", "Rosa Bonilla"),
   )
-  tab = test_tabs.open_blank_tab()
-  tab.add_touch_screen()
-  tab.visit(address)
+  tab = open_touch_screen(address)
   open_receipts(tab, name)
   expect tab.texts(css("#one-method h3")) == ["If they had stuck to one method"]
   for width in [390, 320] {

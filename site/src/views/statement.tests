@@ -1,13 +1,14 @@
-import test_tabs { css, open_tab, wait }
+import test_tabs { css, open_tab }
 import ../model
 import ../sample/records { invent_ledger }
+import ../steps { open_receipts, open_touch_screen, summary_of }
 
 with test_tabs
 
 test "a customer's receipts show how each cost came about" {
   tab = open_tab("/")
   tab.click("Bola Okafor")
-  expect tab.texts(css("#statement .figure")) == ["$299.53", "$151.14", "$450.67", "$275.30"]
+  expect summary_of(tab, within: "#statement") == ["$299.53", "$151.14", "$450.67", "$275.30"]
   expect tab.texts(css("#statement tbody :is(td, th)"))[..11] == [
     "Jan 4", "Nigeria", "Cash pickup", "$35", "1,377.17 NGN", "1,462.63 NGN", "$5.99", "$2.05",
     "$8.04", "Mobile wallet", "$5.96",
@@ -23,9 +24,7 @@ test "a customer's receipts show how each cost came about" {
 
 test "someone who sends to two countries has a total in each currency" {
   tab = open_tab("/")
-  tab.type("Find a customer", "Jorge Morales")
-  wait(1s)
-  tab.click("Jorge Morales")
+  open_receipts(tab, "Jorge Morales")
   expect tab.texts(css(".received b")) == ["23,669.90 MXN and 25,047.10 GTQ"]
 }
 
@@ -38,11 +37,9 @@ test "a statement has just that customer's selected transfers, as the plain mode
 
   tab = open_tab("/")
   tab.click("Guatemala")
-  tab.type("Find a customer", "Jorge Morales")
-  wait(1s)
-  tab.click("Jorge Morales")
+  open_receipts(tab, "Jorge Morales")
   tab.type(css("#statement select"), "100")
-  expect tab.texts(css("#statement .figure")) == model.summary_figures(sent)
+  expect summary_of(tab, within: "#statement") == model.summary_figures(sent)
   expect tab.texts(css(".received b")) == ["25,047.10 GTQ"]
   expect tab.texts(css("#statement tbody td:nth-child(n+7)")) == sent.flat_map(it => {
     var cells = model.summary_figures([it])
@@ -53,9 +50,7 @@ test "a statement has just that customer's selected transfers, as the plain mode
 
 test "each receipt names its destination" {
   tab = open_tab("/")
-  tab.type("Find a customer", "Rosa Bonilla")
-  wait(1s)
-  tab.click("Rosa Bonilla")
+  open_receipts(tab, "Rosa Bonilla")
   tab.type(css("#statement select"), "100")
   places = tab.texts(css("#statement tbody tr > :nth-child(2)"))
   expect places.size == 26
@@ -66,11 +61,7 @@ test "each receipt names its destination" {
 // Naira have the longest rates, El Salvador has the longest name, and large amounts cost the most.
 test "nothing on a receipt is cut off, on a phone either way up or on anything wider" {
   set_time_limit(3m)
-  tab = test_tabs.open_blank_tab()
-
-  // The text is larger on a touch screen.
-  tab.add_touch_screen()
-  tab.visit("/?to={each("nigeria", "el_salvador")}&amounts=2000-5000")
+  tab = open_touch_screen("/?to={each("nigeria", "el_salvador")}&amounts=2000-5000")
   tab.click(css("#customers tbody tr:first-child button"))
   for width in [320, 390, 667, 769, 812, 835, 844, 932, 1024, 1232, 1366] {
     tab.resize(width, 800)

@@ -1,8 +1,7 @@
 import test_tabs { BrowserTab, css, open_tab, wait }
+import ../steps { headline_of }
 
 with test_tabs
-
-fn headline(tab: BrowserTab) -> Text { tab.texts(css("#trial .headline")).join("") }
 
 fn entries(tab: BrowserTab) -> List<Text> { Field.all.map(field => tab.value(field.label)) }
 
@@ -27,34 +26,34 @@ test "a trial goes in the address as it's typed, and outlasts a reload and Show 
   type_slowly(tab, "Cash pickup fee", "2.5")
   expect tab.address() == "/?to=kenya,mexico&cash_fee=2.50&cash_markup=1.50&cap=5.00"
   expect entries(tab) == ["", "", "2.5", "1.5", "", "", "5"]
-  expect headline(tab) == "The bank gives up $5,491.04"
+  expect headline_of(tab) == "The bank gives up $5,491.04"
 
   tab.reload()
   expect entries(tab) == ["", "", "2.50", "1.50", "", "", "5.00"]
-  expect headline(tab) == "The bank gives up $5,491.04"
+  expect headline_of(tab) == "The bank gives up $5,491.04"
 
   tab.click("Show all")
   expect tab.address() == "/?cash_fee=2.50&cash_markup=1.50&cap=5.00"
-  expect headline(tab) == "The bank gives up $16,103.89"
+  expect headline_of(tab) == "The bank gives up $16,103.89"
 
   tab.click("Clear trial")
   expect tab.address() == "/" and entries(tab).join("") == ""
-  expect headline(tab) == "No change for the bank"
+  expect headline_of(tab) == "No change for the bank"
 }
 
 test "a bad value in the address is ignored, a bad entry counts as blank, and zero doesn't" {
   bad = "bank_fee=50.01&bank_markup=-1&cash_fee=abc&cash_markup=1.234&wallet_markup=10.01"
   tab = open_tab("/?to=kenya&cap=3&cap=9&{bad}")
   expect entries(tab) == ["", "", "", "", "", "", "3.00"] and complaints(tab) == []
-  expect headline(tab) == "The bank gives up $2,106.15"
+  expect headline_of(tab) == "The bank gives up $2,106.15"
 
   tab.type("Cap", "25.01")
   expect complaints(tab) == ["Enter 0% to 25%, with up to two decimals."]
   expect tab.value("Cap") == "25.01" and tab.attribute("Cap", "aria-invalid") == "true"
-  expect headline(tab) == "No change for the bank" and tab.address() == "/?to=kenya"
+  expect headline_of(tab) == "No change for the bank" and tab.address() == "/?to=kenya"
 
   tab.type("Cap", "0")
-  expect headline(tab) == "The bank gives up $4,982.04" and complaints(tab) == []
+  expect headline_of(tab) == "The bank gives up $4,982.04" and complaints(tab) == []
 }
 
 test "bad entries stay through a new selection, and Clear trial empties them but keeps that" {
@@ -114,10 +113,10 @@ test "an entry that's typed in a rush isn't rewritten or lost" {
 test "with no transfers selected, the panel says so and keeps the trial" {
   tab = open_tab("/?to=india&cap=0")
   tab.click("Mobile wallet")
-  expect headline(tab) == "No transfers are selected, so there’s nothing to reprice."
+  expect headline_of(tab) == "No transfers are selected, so there’s nothing to reprice."
   expect tab.value("Cap") == "0.00" and tab.address() == "/?to=india&by=wallet&cap=0.00"
   tab.click("Mobile wallet")
-  expect headline(tab) == "The bank gives up $4,824.87"
+  expect headline_of(tab) == "The bank gives up $4,824.87"
 }
 
 test "a trial leaves the other panels as they are, down to the page of customers" {
@@ -126,5 +125,5 @@ test "a trial leaves the other panels as they are, down to the page of customers
   others = css("aside, main > :not(#trial)")
   before = tab.texts(others)
   tab.type("Cap", "3")
-  expect headline(tab) == "The bank gives up $16,199.01" and tab.texts(others) == before
+  expect headline_of(tab) == "The bank gives up $16,199.01" and tab.texts(others) == before
 }
