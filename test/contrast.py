@@ -2,6 +2,7 @@
 """The page can be read in a high-contrast theme, light or dark. This goes by its pixels."""
 import drawn
 from browser import open_tab
+from scenes import EVERYDAY
 
 # The window is tall enough for one picture to have the whole page.
 WINDOW = (1360, 5400)
@@ -79,34 +80,20 @@ def plain_choices(tab, page):
             yield f"what's chosen in {button.place()} doesn't stand out"
 
 
-# With a customer's name, it's their receipts.
-SCENES = [
-    ("/", None),
-    ("/?to=kenya,mexico&by=cash,bank&amounts=100-499&cap=3", None),
-    ("/", "Benjie Pascual"),
-]
-
-
 def check_against_ordinary_screen(tab, scheme):
     """All that shows on an ordinary screen has to show in high contrast."""
     faults = set()
-    for address, name in SCENES:
-        def read():
-            page = drawn.read(tab)
-            return page.by_id("statement") if name else page
-
+    for scene in EVERYDAY:
         tab.set_theme(scheme)
-        tab.visit(address)
-        if name:
-            tab.open_receipts(name)
-        page = read()
+        scene.open(tab)
+        page = scene.read(tab)
         assert page.all("table")[-1].box.bottom < WINDOW[1] - 200
         marks = drawn.marks(tab, page)
         shown = {node.key for node, ratio in legibility_by_node(tab, page).items() if ratio > 1.5}
-        assert len(marks) >= (3 if name else 100) and len(shown) > 100
+        assert len(marks) >= (3 if scene.customer else 100) and len(shown) > 100
 
         tab.set_theme(scheme, is_forced=True)
-        page = read()
+        page = scene.read(tab)
         faults.update(lost_marks(tab, marks, page), plain_choices(tab, page))
         ratios = legibility_by_node(tab, page)
         assert shown <= {node.key for node in ratios}

@@ -6,6 +6,7 @@ from collections import Counter
 
 import drawn
 from browser import open_tab
+from scenes import EVERYDAY, SHORTEST, Scene
 
 LETTER, A4 = (8.5, 11), (8.27, 11.69)
 
@@ -62,16 +63,17 @@ def check_kenya(tab):
 
 
 def check_two_customers(tab):
-    for address, name, paper in [("/?to=kenya", "Baraka Wafula", LETTER), ("/?to=vietnam", "Khoa Dang", A4)]:
-        tab.visit(address)
-        tab.open_receipts(name)
+    for scene, paper in [
+        (Scene("/?to=kenya", "Baraka Wafula"), LETTER), (Scene("/?to=vietnam", "Khoa Dang"), A4)
+    ]:
+        scene.open(tab)
         blank = blank_sheets(tab.print_to_pdf(paper))
-        assert not blank, f"{name}'s sheets {blank} are blank"
+        assert not blank, f"{scene}: sheets {blank} are blank"
 
 
-def faults_on_paper(tab, paper, part):
+def faults_on_paper(tab, scene, paper):
     """Every mark on the screen has to print, background graphics or not, and no sheet is blank."""
-    marks = drawn.marks(tab, drawn.read(tab).by_id(part) if part else drawn.read(tab))
+    marks = drawn.marks(tab, scene.read(tab))
     on_screen = Counter(fill_of(node) for node, _ in marks)
     assert on_screen
     pdf = tab.print_to_pdf(paper)
@@ -90,38 +92,24 @@ def fill_of(mark):
     return tuple(round(scale * float(part)) for part in re.findall(r"[\d.]+", color))
 
 
-# With a customer's name, it's their receipts.
-SCENES = [
-    ("/", None),
-    ("/?to=kenya,mexico&by=cash,bank&amounts=100-499&cap=3", None),
-    ("/?to=india&by=wallet", None),
-    ("/", "Benjie Pascual"),
-    ("/?to=nigeria&amounts=2000-5000", "Amaka Eze"),
-]
-
-
 def check_against_screen(tab):
     faults = []
-    for address, name in SCENES:
-        tab.visit(address)
-        if name:
-            tab.open_receipts(name)
+    for scene in EVERYDAY + SHORTEST:
+        scene.open(tab)
         for paper in (LETTER, A4, LETTER[::-1]):
-            found = faults_on_paper(tab, paper, name and "statement")
-            faults += [f"{name or address} on {paper}: {fault}" for fault in found]
+            faults += [f"{scene} on {paper}: {it}" for it in faults_on_paper(tab, scene, paper)]
 
     assert not faults, "\n".join(faults)
 
 
 def check_every_ending(tab):
     """Wherever on a sheet the last line falls, the space below it mustn't start another."""
-    for name in (None, "Benjie Pascual"):
-        tab.visit("/?to=philippines")
-        if name:
-            tab.open_receipts(name)
+    for customer in (None, "Benjie Pascual"):
+        scene = Scene("/?to=philippines", customer)
+        scene.open(tab)
         for height in (8 + tenths / 10 for tenths in range(0, 40, 2)):
             blank = blank_sheets(tab.print_to_pdf((8.5, height)))
-            assert not blank, f"on {height} inches, {name or 'the page'} has blank sheets {blank}"
+            assert not blank, f"{scene} on {height} inches: sheets {blank} are blank"
 
 
 with open_tab() as tab:

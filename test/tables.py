@@ -2,8 +2,8 @@
 """The tables can be read at any width, on a touch screen and with a desktop's scroll bars."""
 import re
 
-import drawn
 from browser import open_tab
+from scenes import WIDEST, Scene
 
 
 def value_lines(cell):
@@ -24,12 +24,12 @@ def label_of(cell, heading):
 
 
 def check_one_receipt(tab):
-    tab.visit("/?to=kenya")
-    tab.open_receipts("Baraka Wafula")
+    scene = Scene("/?to=kenya", "Baraka Wafula")
+    scene.open(tab)
     for touch in (True, False):
         for width in (768, 769, 820, 834, 849, 900):
             tab.resize(width, 1180, touch)
-            headings, first, *_ = drawn.read(tab).by_id("statement").all("tr")
+            headings, first, *_ = scene.read(tab).all("tr")
             day, *rest = zip(first.all("th", "td"), headings.all("th"))
             assert value_lines(day[0])[0].text == "Jan 14"
             seen = [
@@ -92,33 +92,32 @@ def broken_numbers(page):
 
 RULES = [unlabeled_values, cut_off_values, broken_numbers]
 
-# These have the longest names, rates and sums. With a customer's name, it's their receipts.
-SCENES = [
-    ("/?to=el_salvador,guatemala,philippines&bank_fee=50&cash_fee=50&wallet_fee=50", None),
-    ("/?to=nigeria&amounts=2000-5000", "Amaka Eze"),
-    ("/?to=vietnam&amounts=2000-5000", "Thuy Bui"),
-    ("/", "Rosa Bonilla"),
+# A layout is at its tightest just before it gives way to another. These are the windows' widths
+# where that happens, at 16 pixels to the rem. Each names the style sheet that goes by it.
+EDGES = [
+    416,  # 26rem: the trial's figures stop closing up (fairer.css).
+    544,  # 34rem: the strips and the day's fields go on one line (cheapest.css).
+    768, 769,  # 48rem: the page's data tables go from cards to rows (customers.css).
+    834, 835,  # The receipts' table is 48rem wide, so its cards become rows (statement.css).
+    849, 850,  # The same, beside a desktop's scroll bar.
+    959, 960,  # 60rem: the filters move to the side (style.css), and the ranking is narrower.
+    1087, 1088,  # 68rem: the ranking's bars go back beside their figures (customers.css).
+    1231, 1232,  # 77rem: the cells stop closing up (customers.css and statement.css).
 ]
-
-# A layout is at its tightest just before it gives way to another.
-EDGES = [416, 544, 768, 769, 834, 835, 849, 850, 959, 960, 1087, 1088, 1231, 1232]
 WIDTHS = sorted({*range(320, 1400, 50), *EDGES})
 
 
 def check_every_width(tab):
     faults = {}
-    for address, name in SCENES:
-        tab.visit(address)
-        if name:
-            tab.open_receipts(name)
-        else:
+    for scene in WIDEST:
+        scene.open(tab)
+        if not scene.customer:
             tab.rank_a_hundred()
         for touch in (True, False):
             for width in WIDTHS:
                 tab.resize(width, touch=touch)
-                page = drawn.read(tab)
-                page = page.by_id("statement") if name else page
-                assert len(page.all("table")) == (1 if name else 3)
+                page = scene.read(tab)
+                assert len(page.all("table")) == (1 if scene.customer else 3)
                 for fault in (fault for rule in RULES for fault in rule(page)):
                     faults.setdefault(fault, set()).add(width)
 
