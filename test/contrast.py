@@ -50,6 +50,33 @@ def check_kenya_by_cash(tab, scheme):
             assert contrast(color, canvas) >= 3, f"{scheme}: a bar in #{panel} doesn't show"
 
 
+def check_what_is_not_chosen(tab, scheme):
+    """Where an ordinary screen fades a column or a line, it's hatched or dashed."""
+    tab.set_theme(scheme, is_forced=True)
+    tab.visit("/?to=kenya&by=cash&amounts=100-499")
+    page = drawn.read(tab)
+    canvas = canvas_color(tab, page)
+    columns = [it for it in page.by_id("brush").all("div") if "data-tip" in it.attributes]
+
+    # Just cash is chosen, so a column has one part at most. This reads a row of pixels across it.
+    parts = [part for it in columns for part in it.all("i") if part.box.bottom > part.box.top]
+    rows = [(it.box.left + 3, it.box.bottom - 1, it.box.right - 3, it.box.bottom) for it in parts]
+    solid, hatched = [], []
+    for part, colors in zip(parts, tab.colors_in(rows)):
+        assert any(contrast(color, canvas) >= 3 for color in colors)
+        least_amount = part.parent.attributes["data-tip"].split()[0]
+        (solid if len(colors) == 1 else hatched).append(least_amount)
+
+    assert " ".join(solid) == "$100 $125 $150 $200 $250 $300 $400", f"{scheme}: {solid} are solid"
+    assert " ".join(hatched) == "$40 $50 $60 $80 $500 $600 $800 $1,000 $1,250", f"{scheme}: {hatched}"
+
+    lines = tab.call("""methods => methods.map(method => {
+      const style = getComputedStyle(document.querySelector(`#gaps .by-${method}`))
+      return [style.strokeDasharray == "none" ? "solid" : "dashed", style.opacity]
+    })""", ["bank", "cash", "wallet"])
+    assert lines == [["dashed", "1"], ["solid", "1"], ["dashed", "1"]], f"{scheme}: {lines}"
+
+
 def lost_marks(tab, marks, page):
     """Each mark has to keep its series' color, as its key does, and that has to stand out."""
     nodes = {node.key: node for node in page.walk()}
@@ -108,4 +135,5 @@ with open_tab() as tab:
     tab.resize(*WINDOW)
     for scheme in ("light", "dark"):
         check_kenya_by_cash(tab, scheme)
+        check_what_is_not_chosen(tab, scheme)
         check_against_ordinary_screen(tab, scheme)

@@ -47,3 +47,8 @@ pub fn all_rows_in(tab: BrowserTab, panel: Str) -> List<Text> {
 
   shown
 }
+
+// The styles of the fee and the markup, in the one bar that's inside this element.
+pub fn bar_in(tab: BrowserTab, element: Str) -> List<Text> {
+  ["fee", "markup"].map(part => tab.attribute(css("{element} .bar .{part}"), "style") else "")
+}

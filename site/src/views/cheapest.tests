@@ -1,4 +1,4 @@
-import test_tabs { css, open_tab }
+import test_tabs { BrowserTab, css, open_tab }
 
 with test_tabs
 
@@ -89,10 +89,61 @@ test "a month and a day are enough, and a later date outside 2026 doesn't undo t
   // Measuring moves this test to Chromium, whose field has a part for the month, day and year.
   expect not tab.overflows_horizontally(css("#cheapest"))
   tab.focus("Date")
-  for key in "0930".chars { tab.press("{key}") }
+  press_keys(tab, "0930")
   expect tab.value("Date") == "2026-09-30" and tab.value("Day") == "272"
 
   tab.focus("Day")
   tab.type("Date", "2025-03-01")
   expect tab.value("Day") == "272"
+}
+
+fn press_keys(tab: BrowserTab, keys: Str) {
+  for key in keys.chars { tab.press("{key}") }
+}
+
+fn open_date_field() -> BrowserTab {
+  tab = open_tab("/")
+
+  // Measuring moves the test to Chromium, whose field has a part for the month, day and year.
+  expect tab.bounding_box("Date").width > 0.0
+  tab.focus("Date")
+  tab
+}
+
+fn day_and_complaint(tab: BrowserTab) -> List<Text> { tab.texts(css(".day :is(b, [role=alert])")) }
+
+test "a date takes effect while it's typed, and is taken back if its year is wrong" {
+  set_time_limit(120s)
+  tab = open_date_field()
+  press_keys(tab, "0301")
+  expect day_and_complaint(tab) == ["Prices on Mar 1"]
+  press_keys(tab, "2025")
+  expect day_and_complaint(tab) == ["Prices on Dec 31", "Enter a date in 2026."]
+}
+
+test "Enter, the whole year, a click or the slider makes a typed date final" {
+  set_time_limit(3m)
+  tab = open_date_field()
+  press_keys(tab, "0301")
+  match each("enter", "year", "click", "slider") {
+    "enter" => tab.press("enter")
+    "year" => press_keys(tab, "2026")
+
+    // These two leave the focus in the field's year, as a finger on the slider may.
+    "click" => tab.fire_event("Date", "click")
+    else => tab.fire_event("Day", "input")
+  }
+
+  press_keys(tab, "2025")
+  expect day_and_complaint(tab) == ["Prices on Mar 1", "Enter a date in 2026."]
+}
+
+test "leaving the field makes a typed date final" {
+  set_time_limit(120s)
+  tab = open_date_field()
+  press_keys(tab, "0301")
+  tab.focus("Day")
+  tab.focus("Date")
+  press_keys(tab, "04152025")
+  expect day_and_complaint(tab) == ["Prices on Mar 1", "Enter a date in 2026."]
 }

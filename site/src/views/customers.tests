@@ -1,7 +1,7 @@
 import test_tabs { BrowserTab, css, open_tab }
 import ../model { Priced }
 import ../sample/records { invent_ledger }
-import ../steps { all_rows_in, find_customer, open_touch_screen }
+import ../steps { all_rows_in, bar_in, find_customer, open_touch_screen, rows_in }
 
 with test_tabs
 
@@ -50,6 +50,13 @@ test "a row's bar splits that customer's cost into fee and markup" {
   // Bola Okafor's $450.67 fills the bar, and $299.53 of it was fees.
   expect tab.attribute(css("#customers tr:first-child .fee"), "style") == "width: 66.5%;"
   expect tab.attribute(css("#customers tr:first-child .markup"), "style") == "width: 33.5%;"
+}
+
+test "a search keeps the whole ranking's scale for its bars" {
+  tab = open_tab("/")
+  find_customer(tab, "Amaka Eze")
+  expect rows_in(tab, "#customers") == ["Amaka Eze Nigeria 5 $9,350 $559.52 6.0% $231.86"]
+  expect bar_in(tab, "#customers") == ["width: 0.4%;", "width: 37.4%;"]
 }
 
 test "a row names only the destinations that are selected" {

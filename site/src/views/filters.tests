@@ -1,7 +1,7 @@
 import test_tabs { css, open_tab }
 import ../model
 import ../sample/records { invent_ledger }
-import ../steps { summary_of }
+import ../steps { bar_in, summary_of }
 
 with test_tabs
 
@@ -11,6 +11,15 @@ test "destinations are listed from the dearest down, split into fee and markup" 
     == ["5.7%", "5.1%", "4.9%", "3.8%", "3.4%", "2.9%", "2.3%", "2.0%"]
   expect tab.attribute(css("[aria-label=Nigeria] .fee"), "style") == "width: 21.7%;"
   expect tab.attribute(css("[aria-label=Nigeria] .markup"), "style") == "width: 78.3%;"
+}
+
+test "both lists share one scale, which the dearest of either fills" {
+  tab = open_tab("/?to=kenya&by=cash")
+  expect tab.attribute("Bank deposit", "aria-description") == "8.8%"
+  expect bar_in(tab, "[aria-label='Bank deposit']") == ["width: 83.3%;", "width: 16.7%;"]
+  expect bar_in(tab, "[aria-label='Cash pickup']") == ["width: 48.2%;", "width: 43.4%;"]
+  expect bar_in(tab, "[aria-label=Kenya]") == ["width: 48.2%;", "width: 43.4%;"]
+  expect bar_in(tab, "[aria-label=Nigeria]") == ["width: 20.8%;", "width: 63.6%;"]
 }
 
 test "a destination narrows the totals and the methods, but not its own list" {

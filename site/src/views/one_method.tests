@@ -167,3 +167,19 @@ test "the advice is whole on a phone, and above the table" {
     }
   }
 }
+
+// It's $285 by mobile wallet on Aug 31, when Nigeria had no cash pickup.
+test "a single transfer gets advice, even if it would save only a few cents" {
+  tab = open_tab("/?amounts=250-299")
+  open_receipts(tab, "Ifeoma Eze")
+  expect tab.has_text(css("#statement .hint"), " 1 of 11 transfers selected")
+  expect tab.texts(css("#statement tbody :is(td, th)"))[..4]
+    == ["Aug 31", "Nigeria", "Mobile wallet", "$285"]
+  expect shown(tab) == [
+    "$17.09",
+    "Bank deposit $17.04",
+    "Mobile wallet $17.09",
+    "Cash pickup Not offered for 1 of 1 transfer",
+    "Sticking to bank deposit would have saved $0.05.",
+  ]
+}
