@@ -1,3 +1,6 @@
+/* This sheet has the colors, the fonts and the classes that several files' views use. A rule for one
+   file's views, on screen or on paper, is in the sheet beside it, as curves.css is for curves.stet.
+   There, :global() marks an element that another file draws, such as the section of a Panel. */
 @import "stet/look";
 
 @palette { color: #27496d; gray: warm }
@@ -39,34 +42,14 @@ body::before {
     var(--markup) 0 18px, transparent 18px 30px, var(--bank) 30px 48px, transparent 48px 60px);
 }
 
-.page { display: grid; gap: 1.5rem 2rem; max-width: 86rem; margin: auto; padding: 1.75rem clamp(0.75rem, 3vw, 2rem) 3rem; }
-main { display: grid; grid-template-columns: minmax(0, 1fr); gap: 1.25rem; align-content: start; }
-
-.masthead { grid-column: 1 / -1; }
-.masthead h1 { margin: 0.2rem 0 0.4rem; font-size: clamp(2rem, 5vw, 3.2rem); line-height: 1.05; }
-.masthead p { max-width: 46rem; margin: 0; font-size: 1rem; color: var(--muted-foreground); }
-.masthead b { color: var(--series); }
-.masthead .eyebrow { font-size: 0.75rem; font-weight: 600; letter-spacing: 0.08em; text-transform: uppercase; }
-
-.pair { display: grid; grid-template-columns: repeat(auto-fit, minmax(min(22rem, 100%), 1fr)); gap: 1.25rem; }
-.panel { --background: var(--panel); scroll-margin-top: 1rem; position: relative; padding: 1.1rem clamp(0.75rem, 2vw, 1.4rem); border: 1px solid var(--border); border-radius: var(--radius); background: var(--panel); }
-.panel h2 { margin: 0; font-size: 1.4rem; }
-.heading { display: flex; flex-wrap: wrap; align-items: baseline; gap: 0.1rem 1rem; margin-bottom: 0.5rem; }
-.pair .heading { flex-direction: column; }
 .hint { margin: 0; font-size: 0.87rem; color: var(--muted-foreground); }
 .toolbar { display: flex; flex-wrap: wrap; align-items: center; gap: 0.4rem 0.75rem; }
-.finding { margin: 0.4rem 0 0; }
 
-#curves { --plot-height: 17rem; }
-#amounts { --plot-height: 6.5rem; }
-#brush { cursor: crosshair; touch-action: pan-y; user-select: none; }
-#gaps { cursor: crosshair; }
-#statement { width: min(76rem, 100vw - 1rem); max-width: none; }
-:root:has(:modal) { overflow: hidden; }
-#seasons { --column-gap: 0.7%; }
+/* A heading with a line above it, which starts a new part of a panel. */
+.ruled { margin: 1rem 0 0; padding-top: 1rem; border-top: 1px solid var(--border); }
+h3.ruled { font-size: 1.1rem; }
 
-/* A pinned tip lets a finger through to what's under it, and no other tip shows beside it. */
-#pinned-tip { pointer-events: none; }
+/* No other tip shows beside a pinned one. */
 :root:has(#pinned-tip) .hover-tip { display: none; }
 
 .ranking { display: grid; gap: 0.8rem; margin: 0.8rem 0 0; padding: 0; list-style: none; }
@@ -75,17 +58,16 @@ main { display: grid; grid-template-columns: minmax(0, 1fr); gap: 1.25rem; align
 .ranking small { margin-inline-start: 0.25rem; white-space: nowrap; color: var(--muted-foreground); }
 
 .keys { display: flex; flex-wrap: wrap; gap: 0.2rem 0.7rem; margin: 0; font-size: 0.78rem; color: var(--muted-foreground); }
-.key { white-space: nowrap; }
-.key::before { content: ""; display: inline-block; width: 0.7em; height: 0.7em; margin-inline-end: 0.4em; border-radius: 50%; background: var(--series); }
 
-.bar { display: flex; height: 14px; }
+/* A printer drops backgrounds, unless they're marked as exact. */
+.bar { display: flex; height: 14px; print-color-adjust: exact; }
 .bar i { background: var(--series); transition: width 0.25s; }
 
 .choice:hover { background: var(--grid); }
 .choice[aria-pressed="true"] { color: var(--foreground); background: var(--panel); box-shadow: inset 0 0 0 1.5px var(--foreground); }
 
-/* A high-contrast theme and a printer both drop backgrounds, but these ones are the data. */
-.bar, .stacks i, .track, .key::before { forced-color-adjust: none; print-color-adjust: exact; }
+/* A high-contrast theme drops backgrounds, but these ones are the data. */
+.bar, .stacks i, .track, .key::before { forced-color-adjust: none; }
 
 @media screen and (forced-colors: active) {
   /* The look would fill a chosen button, which would hide its bar, so it gets a thick edge. */
@@ -97,33 +79,6 @@ main { display: grid; grid-template-columns: minmax(0, 1fr); gap: 1.25rem; align
     box-shadow: inset 0 0 0 3px Highlight;
   }
   button:disabled { opacity: 1; }
-}
-
-/* The line that names the selection mustn't cover the end of the page, or what Tab reaches. */
-@media (width < 60rem) {
-  .page { padding-bottom: 5.5rem; }
-  :root:has(#selection-line) { scroll-padding-bottom: 5.5rem; }
-}
-
-@media (width >= 60rem) {
-  .page { grid-template-columns: 16.5rem minmax(0, 1fr); }
-}
-
-@media (width >= 76rem) {
-  .masthead { display: grid; grid-template-columns: auto 1fr; align-items: center; column-gap: 3rem; }
-  .masthead .eyebrow { grid-column: 1 / -1; }
-}
-
-@media print {
-  /* A grid's rows overlap or overrun when they're split between sheets. */
-  .page, main { display: block; }
-  .page > aside, main > :not(dialog) { margin-top: 1.25rem; }
-  #amounts, #curves, .pair > * { break-inside: avoid; }
-
-  /* Space after the last line could start a blank sheet, as would the page behind the receipts. */
-  .page, #statement { padding-bottom: 0; }
-  .page:has(#statement) { visibility: hidden; height: 0; overflow: hidden; }
-  #statement { visibility: visible; }
 }
 
 @media (prefers-reduced-motion: reduce) {

@@ -100,7 +100,7 @@ EDGES = [
     768, 769,  # 48rem: the page's data tables go from cards to rows (customers.css).
     834, 835,  # The receipts' table is 48rem wide, so its cards become rows (statement.css).
     849, 850,  # The same, beside a desktop's scroll bar.
-    959, 960,  # 60rem: the filters move to the side (style.css), and the ranking is narrower.
+    959, 960,  # 60rem: the filters move to the side (app.css), and the ranking is narrower.
     1087, 1088,  # 68rem: the ranking's bars go back beside their figures (customers.css).
     1231, 1232,  # 77rem: the cells stop closing up (customers.css and statement.css).
 ]

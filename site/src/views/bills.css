@@ -1,2 +1,2 @@
-h3 { margin: 1rem 0 0.2rem; padding-top: 1rem; border-top: 1px solid var(--border); font-size: 1.1rem; }
+.ruled { margin-bottom: 0.2rem; }
 .heads { margin: 0 0 0.5rem; }

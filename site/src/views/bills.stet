@@ -54,7 +54,7 @@ pub view Bills(outcome: Outcome) {
   }
 
   <div id="bills">
-    <h3>"Whom it would help"</h3>
+    <h3 class="ruled">"Whom it would help"</h3>
     <p class="heads">
       <Heads count={@heads.less}/> " less, "
       <Heads count={@heads.more}/> " more and "

@@ -3,7 +3,7 @@
 .day small { grid-column: 1 / -1; text-align: end; }
 .strips { display: grid; gap: 1px; margin: 0.6rem -0.5rem 0; }
 .strip { display: grid; grid-template-columns: 7.5rem 1fr; align-items: center; padding: 0.3rem 0.5rem; border-radius: 6px; }
-.track { position: relative; height: 1.6rem; border-radius: 4px; overflow: hidden; }
+.track { position: relative; height: 1.6rem; border-radius: 4px; overflow: hidden; print-color-adjust: exact; }
 .segment {
   position: absolute;
   inset-block: 0;
@@ -18,7 +18,7 @@
   box-shadow: inset 3px 0 var(--series);
   transition: left 0.2s, width 0.2s;
 }
-h3 { margin: 1rem 0 0.4rem; padding-top: 1rem; border-top: 1px solid var(--border); font-size: 1.1rem; }
+.ruled { margin-bottom: 0.4rem; }
 .break-evens { display: flex; flex-wrap: wrap; gap: 0.2rem 1.3rem; margin: 0; padding: 0; list-style: none; font-size: 0.87rem; }
 .break-evens li { margin: 0; }
 

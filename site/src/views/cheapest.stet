@@ -38,7 +38,7 @@ pub view Cheapest() {
     <div class="strips">
       for destination in @listed { <Strip board={board_for(destination)}/> }
     </div>
-    <h3>"Sending to {@opened.place} on {words.date(@day)}"</h3>
+    <h3 class="ruled">"Sending to {@opened.place} on {words.date(@day)}"</h3>
     <BreakEvens board={@board}/>
     <Quotes board={@board}/>
   </Panel>

@@ -1,4 +1,4 @@
-.headline { margin: 1rem 0 0; padding-top: 1rem; border-top: 1px solid var(--border); font: 700 clamp(1.3rem, 4vw, 1.9rem) / 1.2 var(--font-heading); }
+.headline { font: 700 clamp(1.3rem, 4vw, 1.9rem) / 1.2 var(--font-heading); }
 .sides { display: grid; grid-template-columns: repeat(auto-fit, minmax(min(22rem, 100%), 1fr)); gap: 1rem 2.5rem; margin-top: 0.6rem; }
 
 .figures :global(:is(th, td)) { white-space: nowrap; }

@@ -27,7 +27,7 @@ pub view FairerPrice() {
     hint="This reprices the selected transfers, assuming the same amounts, days and methods. The other panels keep the real prices."
   >
     <TrialFields/>
-    <p class="headline" role="status">
+    <p class="ruled headline" role="status">
       if dashboard.receipts.is_empty() {
         "No transfers are selected, so there’s nothing to reprice."
       } else {

@@ -29,6 +29,11 @@ h2 { grid-column: 1 / -1; margin: 0.2rem 0; font: 700 0.72rem var(--font-sans); 
 #selection-line p::first-letter { text-transform: uppercase; }
 #selection-line button { flex: none; }
 
+/* The line mustn't cover what Tab reaches. app.css keeps the end of the page clear of it. */
+@media (width < 60rem) {
+  :global(:root:has(#selection-line)) { scroll-padding-bottom: 5.5rem; }
+}
+
 @media print { #selection-line { display: none; } }
 
 @media (width >= 60rem) {

@@ -1,3 +1,4 @@
+:global(#gaps) { cursor: crosshair; }
 .overlay { position: absolute; inset: 0; }
 .faint { opacity: 0.3; }
 .crossing {

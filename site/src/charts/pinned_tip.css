@@ -1,0 +1,2 @@
+/* A pinned tip lets a finger through to what's under it. */
+:global(#pinned-tip) { pointer-events: none; }

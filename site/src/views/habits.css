@@ -1,0 +1,1 @@
+:global(#seasons) { --column-gap: 0.7%; }
