@@ -49,9 +49,6 @@ body::before {
 .ruled { margin: 1rem 0 0; padding-top: 1rem; border-top: 1px solid var(--border); }
 h3.ruled { font-size: 1.1rem; }
 
-/* No other tip shows beside a pinned one. */
-:root:has(#pinned-tip) .hover-tip { display: none; }
-
 .ranking { display: grid; gap: 0.8rem; margin: 0.8rem 0 0; padding: 0; list-style: none; }
 .ranking li { display: grid; grid-template-columns: 1fr auto; gap: 0.2rem 0.5rem; margin: 0; }
 .ranking .bar { grid-column: 1 / -1; }

@@ -1,4 +1,4 @@
-import widgets/tooltips { Tooltips }
+import ./charts/pinned_tip { HoverTips }
 import ./dashboard
 import ./sample/tariffs { year }
 import ./views/amounts { Amounts, cancel_drag }
@@ -34,7 +34,7 @@ view Page() {
       <FairerPrice/>
       <Notes/>
     </main>
-    <Tooltips popup_class="hover-tip"/>
+    <HoverTips/>
   </div>
 }
 

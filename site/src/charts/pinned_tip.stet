@@ -3,6 +3,7 @@
 import browser
 import page
 import widgets/floating
+import widgets/tooltips { Tooltips }
 import ../dashboard
 
 type Cause = tap | focus
@@ -67,4 +68,9 @@ pub view PinnedTip(element_id: Str, text: Str) {
       <div role="tooltip">{text}</div>
     </floating.Panel>
   }
+}
+
+// Stet's own tooltips, for the whole page. None of them shows beside a pinned tip.
+pub view HoverTips() {
+  <Tooltips popup_class={if @pinned is not none { "hidden-by-pin" } else { none }}/>
 }
