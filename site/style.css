@@ -1,7 +1,9 @@
 /* This sheet has the colors, the fonts and the classes that several files' views use. A rule for one
    file's views, on screen or on paper, is in the sheet beside it, as curves.css is for curves.stet.
-   There, :global() marks an element that another file draws, such as the section of a Panel. */
+   There, :global() marks an element that another file draws, such as the section of a Panel.
+   The one exception is high contrast, which is all in high_contrast.css. */
 @import "stet/look";
+@import "./high_contrast.css";
 
 @palette { color: #27496d; gray: warm }
 
@@ -62,21 +64,6 @@ h3.ruled { font-size: 1.1rem; }
 
 .choice:hover { background: var(--grid); }
 .choice[aria-pressed="true"] { color: var(--foreground); background: var(--panel); box-shadow: inset 0 0 0 1.5px var(--foreground); }
-
-/* A high-contrast theme drops backgrounds, but these ones are the data. */
-.bar, .stacks i, .track, .key::before { forced-color-adjust: none; }
-
-@media screen and (forced-colors: active) {
-  /* The look would fill a chosen button, which would hide its bar, so it gets a thick edge. */
-  .choice[aria-pressed="true"], button[aria-current="page"] {
-    forced-color-adjust: none;
-    border-color: Highlight;
-    color: CanvasText;
-    background: Canvas;
-    box-shadow: inset 0 0 0 3px Highlight;
-  }
-  button:disabled { opacity: 1; }
-}
 
 @media (prefers-reduced-motion: reduce) {
   * { transition: none !important; }

@@ -12,10 +12,7 @@
 .paired > span { color: var(--muted-foreground); }
 .paired b { text-align: end; }
 .paired :global(.bar) { height: 11px; }
-
-@media (forced-colors: none) {
-  .paired:first-of-type :global(.bar) { opacity: 0.5; }
-}
+.paired:first-of-type :global(.bar) { opacity: 0.5; }
 
 @media (width < 26rem) {
   .figures :global(:is(th, td)) { padding-inline: 0.25rem; font-size: 0.82rem; }

@@ -6,10 +6,7 @@ h2 { grid-column: 1 / -1; margin: 0.2rem 0; font: 700 0.72rem var(--font-sans); 
 .choice { display: grid; grid-template-columns: 1fr auto; gap: 0.2rem; padding: 0.35rem 0.55rem 0.5rem; border-radius: 6px; }
 .choice :global(.bar) { grid-column: 1 / -1; height: 6px; }
 .choices:has([aria-pressed="true"]) [aria-pressed="false"] { color: var(--muted-foreground); }
-
-@media (forced-colors: none) {
-  .choices:has([aria-pressed="true"]) [aria-pressed="false"] :global(.bar) { opacity: 0.35; }
-}
+.choices:has([aria-pressed="true"]) [aria-pressed="false"] :global(.bar) { opacity: 0.35; }
 
 /* It takes no room in the page, so nothing moves under a finger when it comes or goes. */
 #selection-line {

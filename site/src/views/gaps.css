@@ -25,5 +25,3 @@
 
 /* The labels would collide on a phone, and the list above the chart has the same amounts. */
 @media (width < 34rem) { .crossing b { display: none; } }
-
-@media (forced-colors: active) { .faint { opacity: 1; stroke-dasharray: 2 7; } }
