@@ -134,11 +134,12 @@ pub fn count_over_target(receipts: [Receipt], with_markup: Bool = true) -> Int {
 }
 
 // A part of the cost as a percentage of what was sent, so large transfers weigh more than small.
-pub fn Totals.percent(self, part: Usd) -> F64 {
+// It's for drawing and ordering, and is never written on the page.
+pub fn Totals.unrounded_percent(self, part: Usd) -> F64 {
   if @sent == 0 { 0.0 } else { 100.0 * F64(part) / F64(@sent) }
 }
 
-pub fn Totals.cost_percent(self) -> F64 { @percent(@cost.total) }
+pub fn Totals.unrounded_cost_percent(self) -> F64 { @unrounded_percent(@cost.total) }
 
 pub fn Totals.rounded_cost_percent(self) -> Percent {
   claim if @sent > 0 { is_nearest(result, @cost.total.units, @sent.units) }
@@ -152,7 +153,7 @@ pub fn Totals.typical_percent(self, dollars: F64) -> F64 {
   require @count > 0
 
   average_fee = F64(@cost.fee) / F64(@count)
-  100.0 * average_fee / dollars + @percent(@cost.markup)
+  100.0 * average_fee / dollars + @unrounded_percent(@cost.markup)
 }
 
 // The same figure, over one denominator so that it's rounded only once.

@@ -9,7 +9,7 @@ test "pesos and shillings are converted before they're added" {
   expect sum.count == 3 and sum.sent == 1250 and sum.arrived == 1239
   expect sum.cost.fee == 16.50 and sum.cost.markup == 11 and sum.cost.total == 27.50
   expect sum.lost == 5 and sum.overpaid == 1
-  expect sum.cost_percent() == 2.2
+  expect sum.unrounded_cost_percent() == 2.2
 }
 
 test "each group has only its own receipts" {
@@ -39,7 +39,7 @@ test "the typical cost spreads the average fee over the amount" {
   expect total(three_receipts()[..2]).typical_percent(200.0) == 5.0
 }
 
-test "no receipts cost nothing" { expect total([]).cost_percent() == 0.0 }
+test "no receipts cost nothing" { expect total([]).unrounded_cost_percent() == 0.0 }
 
 test "the figure that's written for a curve is where the curve is drawn" (
   amount: Amount,
@@ -48,7 +48,7 @@ test "the figure that's written for a curve is where the curve is drawn" (
 ) {
   sum = total((others + [first]).map(it => sent(it.0, it.1)))
   drawn = sum.typical_percent(F64(amount))
-  fees_alone = drawn - sum.percent(sum.cost.markup)
+  fees_alone = drawn - sum.unrounded_percent(sum.cost.markup)
   expect (F64(sum.rounded_typical_percent(amount, with_markup: true)) - drawn).abs() < 0.050001
   expect (F64(sum.rounded_typical_percent(amount, with_markup: false)) - fees_alone).abs()
     < 0.050001

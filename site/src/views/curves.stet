@@ -46,7 +46,7 @@ fn points(method: Method) -> List<(F64, F64)> {
 }
 
 fn typical(sum: Totals, amount: F64) -> F64 {
-  left_out = if @counts_markup { 0.0 } else { sum.percent(sum.cost.markup) }
+  left_out = if @counts_markup { 0.0 } else { sum.unrounded_percent(sum.cost.markup) }
   sum.typical_percent(amount) - left_out
 }
 

@@ -5,7 +5,7 @@ import ../rules/audit { Receipt }
 import ../rules/money { Usd }
 import ../rules/totals { total_by, zero }
 import ../words { dollars, percent, usd }
-import ./parts { CostBar, CostKey, Panel }
+import ./parts { CostBar, CostKey, Panel, longest_bar }
 import ./statement { Statement }
 
 data Row {
@@ -37,7 +37,7 @@ var opened: Int? = none
 var query = Query { page_size: 10 }
 
 live sums = total_by(dashboard.receipts, receipt => receipt.transfer.customer_id)
-live highest = @sums.values().map(sum => sum.cost_percent()).max() else 0.0
+live longest = longest_bar(@sums.values())
 live places = places_by_customer(dashboard.receipts)
 
 live rows = @sums.map((id, sum) => Row {
@@ -47,7 +47,7 @@ live rows = @sums.map((id, sum) => Row {
   count: sum.count,
   sent: sum.sent,
   cost: sum.cost.total,
-  share: sum.cost_percent(),
+  share: sum.unrounded_cost_percent(),
   lost: sum.lost,
 })
 
@@ -103,7 +103,7 @@ view Cell(row: Row, field: Str) {
     "cost" => "{usd(row.cost)}"
     "share" => <span class="share">
       sum = @sums.get(row.id) else zero
-      <b>{percent(sum.rounded_cost_percent())}</b><CostBar sum={sum} full={@highest}/>
+      <b>{percent(sum.rounded_cost_percent())}</b><CostBar sum={sum} full={@longest}/>
     </span>
     else => "{usd(row.lost)}"
   }

@@ -10,7 +10,7 @@ import ../rules/percentages { percent_of }
 import ../rules/totals { Totals, count_over_target, target_percent }
 import ../words { percent, usd }
 import ./bills { Bills }
-import ./parts { CostBar, CostKey, Panel }
+import ./parts { CostBar, CostKey, Panel, longest_bar }
 import ./trial_fields { TrialFields }
 
 live outcome = try_out(dashboard.trial, dashboard.receipts, dashboard.books.prices)
@@ -79,7 +79,7 @@ view Figures() {
 view Habits() {
   live charged = dashboard.books.total_by_habit(dashboard.receipts)
   live tried = dashboard.books.total_by_habit(@outcome.receipts)
-  live highest = (@charged.values() + @tried.values()).map(sum => sum.cost_percent()).max() else 0.0
+  live longest = longest_bar(@charged.values() + @tried.values())
 
   <div class="habits">
     <p class="keys">"Each habit’s cost, as a share of what it sent" <CostKey/></p>
@@ -88,8 +88,8 @@ view Habits() {
         before = @charged.get(habit) else continue
         <li>
           <h3>{habit.label}</h3>
-          <HabitBar label="As charged" sum={before} full={@highest}/>
-          <HabitBar label="On trial" sum={@tried[habit]} full={@highest}/>
+          <HabitBar label="As charged" sum={before} full={@longest}/>
+          <HabitBar label="On trial" sum={@tried[habit]} full={@longest}/>
         </li>
       }
     </ul>

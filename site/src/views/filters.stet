@@ -6,7 +6,7 @@ import ../rules/market { Destination }
 import ../rules/selection { Selection }
 import ../rules/totals { Totals, total_by, zero }
 import ../words
-import ./parts { CostBar, CostKey, MethodName }
+import ./parts { CostBar, CostKey, MethodName, longest_bar }
 
 live by_destination = total_by(
   Selection { ..dashboard.chosen, destinations: [] }.pick(dashboard.books.receipts),
@@ -18,14 +18,13 @@ live by_method = total_by(
   receipt => receipt.transfer.method,
 )
 
-live highest =
-  (@by_destination.values() + @by_method.values()).map(sum => sum.cost_percent()).max() else 0.0
+live longest = longest_bar(@by_destination.values() + @by_method.values())
 
 // The order is the whole year's, so that rows don't move under the pointer.
 live whole_year = total_by(dashboard.books.receipts, receipt => receipt.transfer.destination)
 
 pub live dearest_first =
-  Destination.all.sorted_by(it => -(@whole_year.get(it) else zero).cost_percent())
+  Destination.all.sorted_by(it => -(@whole_year.get(it) else zero).unrounded_cost_percent())
 
 pub view Filters() {
   <aside aria-label="Filters">
@@ -94,6 +93,6 @@ view Choice(label: Str, sum: Totals, is_chosen: Bool, on.toggle, children: view(
   >
     children()
     <b>{@figure}</b>
-    <CostBar sum={sum} full={@highest}/>
+    <CostBar sum={sum} full={@longest}/>
   </button>
 }

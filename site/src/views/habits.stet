@@ -4,11 +4,11 @@ import ../dashboard
 import ../rules/ledger { Habit }
 import ../rules/stacks { stack_by_method }
 import ../words { month_names, percent, usd }
-import ./parts { CostBar, CostKey, MethodKey, Panel }
+import ./parts { CostBar, CostKey, MethodKey, Panel, longest_bar }
 
 pub view Rhythms() {
   live sums = dashboard.books.total_by_habit(dashboard.receipts)
-  live highest = @sums.values().map(sum => sum.cost_percent()).max() else 0.0
+  live longest = longest_bar(@sums.values())
 
   <Panel
     id="rhythms"
@@ -25,7 +25,7 @@ pub view Rhythms() {
             <small>"sends {usd(sum.sent.div(sum.count, :half_up))} on average"</small>
           </span>
           <b>{percent(sum.rounded_cost_percent())}</b>
-          <CostBar sum={sum} full={@highest}/>
+          <CostBar sum={sum} full={@longest}/>
         </li>
       }
     </ul>

@@ -5,9 +5,14 @@ import ../rules/totals { Totals }
 // A cost as a share of what was sent, split into fee and markup. `full` percent fills the bar.
 pub view CostBar(sum: Totals, full: F64) {
   <span class="bar" aria-hidden="true">
-    <i class="fee" style.width="{share(sum.percent(sum.cost.fee), full)}%"></i>
-    <i class="markup" style.width="{share(sum.percent(sum.cost.markup), full)}%"></i>
+    <i class="fee" style.width="{share(sum.unrounded_percent(sum.cost.fee), full)}%"></i>
+    <i class="markup" style.width="{share(sum.unrounded_percent(sum.cost.markup), full)}%"></i>
   </span>
+}
+
+// The `full` for bars that share one scale, at which the dearest of them fills its bar.
+pub fn longest_bar(sums: [Totals]) -> F64 {
+  sums.map(sum => sum.unrounded_cost_percent()).max() else 0.0
 }
 
 pub view CostKey() {
