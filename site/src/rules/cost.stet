@@ -22,6 +22,19 @@ pub fn Cost.plus(self, other: Cost) -> Cost {
   Cost { fee: @fee + other.fee, markup: @markup + other.markup, total: @total + other.total }
 }
 
+// How much of a cost is counted. The curves can leave the markup out, to compare fees alone.
+pub table Counting | noun: Str {
+  fee_and_markup | "fee and markup"
+  fee_alone | "fee"
+}
+
+pub fn Cost.counted(self, counting: Counting) -> Cost {
+  match counting {
+    :fee_and_markup => self
+    :fee_alone => Cost { fee: @fee, markup: 0, total: @fee }
+  }
+}
+
 // The total is what the sender hands over, less what arrives, valued at the midmarket rate.
 pub fn Offer.cost(self, amount: Amount, midmarket: Rate) -> Cost {
   proved require @rate.currency == midmarket.currency

@@ -1,7 +1,7 @@
 // Adds up receipts. Every sum here is in dollars.
 import ./audit { Receipt }
 import ./cost { Cost, nothing }
-import ./money { Amount, Usd }
+import ./money { Usd }
 import ./percentages { Percent, is_nearest, percent_of }
 
 pub type Totals {
@@ -118,21 +118,6 @@ pub fn rank_losses<K: Key + Owned + Copy>(sums: Map<K, Totals>) -> List<(K, Tota
   groups.filter(((_, sum)) => sum.lost > 0).sorted_by(((_, sum)) => -sum.lost)
 }
 
-// This is from the UN's Sustainable Development Goal 10.c.
-pub const target_percent = 3
-
-// A transfer that costs just the target isn't over it.
-pub fn count_over_target(receipts: [Receipt], with_markup: Bool = true) -> Int {
-  claim if with_markup {
-    result == receipts.count(it => 100 * it.cost.total.units > 3 * Usd(it.transfer.amount).units)
-  }
-
-  receipts.count(it => {
-    paid = if with_markup { it.cost.total } else { it.cost.fee }
-    paid.units > target_percent * it.transfer.amount
-  })
-}
-
 // A part of the cost as a percentage of what was sent, so large transfers weigh more than small.
 // It's for drawing and ordering, and is never written on the page.
 pub fn Totals.unrounded_percent(self, part: Usd) -> F64 {
@@ -145,23 +130,4 @@ pub fn Totals.rounded_cost_percent(self) -> Percent {
   claim if @sent > 0 { is_nearest(result, @cost.total.units, @sent.units) }
 
   percent_of(@cost.total.units, @sent.units)
-}
-
-// What a transfer of this size would cost, as a percentage, at these transfers' average fee and
-// average markup.
-pub fn Totals.typical_percent(self, dollars: F64) -> F64 {
-  require @count > 0
-
-  average_fee = F64(@cost.fee) / F64(@count)
-  100.0 * average_fee / dollars + @unrounded_percent(@cost.markup)
-}
-
-// The same figure, over one denominator so that it's rounded only once.
-pub fn Totals.rounded_typical_percent(self, amount: Amount, with_markup: Bool) -> Percent {
-  require @count > 0
-
-  if_all_sent_amount = i128(@count) * 100 * amount
-  markup = if with_markup { @cost.markup.units } else { 0 }
-  part = i128(@cost.fee.units) * @sent.units + if_all_sent_amount * markup
-  percent_of(part, if_all_sent_amount * @sent.units)
 }

@@ -35,21 +35,4 @@ test "losses are ranked from the largest down, without the groups that lost noth
   expect ranked.map(((method, sum)) => "{method.name} {sum.lost}") == ["bank 5.00", "wallet 1.00"]
 }
 
-test "the typical cost spreads the average fee over the amount" {
-  expect total(three_receipts()[..2]).typical_percent(200.0) == 5.0
-}
-
 test "no receipts cost nothing" { expect total([]).unrounded_cost_percent() == 0.0 }
-
-test "the figure that's written for a curve is where the curve is drawn" (
-  amount: Amount,
-  first: (Amount, cost.Method),
-  others: List<(Amount, cost.Method)>,
-) {
-  sum = total((others + [first]).map(it => sent(it.0, it.1)))
-  drawn = sum.typical_percent(F64(amount))
-  fees_alone = drawn - sum.unrounded_percent(sum.cost.markup)
-  expect (F64(sum.rounded_typical_percent(amount, with_markup: true)) - drawn).abs() < 0.050001
-  expect (F64(sum.rounded_typical_percent(amount, with_markup: false)) - fees_alone).abs()
-    < 0.050001
-}

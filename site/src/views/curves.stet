@@ -4,9 +4,10 @@ import ../charts/plot { Plot }
 import ../charts/scales { Linear }
 import ../dashboard
 import ../rules/audit { Receipt }
-import ../rules/cost { Method }
-import ../rules/percentages { percent_of }
-import ../rules/totals { Totals, count_over_target, target_percent, total_by }
+import ../rules/cost { Counting, Method }
+import ../rules/curve_points { curve_height, curve_percent, dot_height }
+import ../rules/target { percent_over_target, target_percent }
+import ../rules/totals { total_by }
 import ../words { dollars, percent, transfers }
 import ./parts { MethodName, Panel }
 
@@ -14,7 +15,7 @@ import ./parts { MethodName, Panel }
 // More than this many, which is more than any destination has, would then run together.
 const most_bold_dots = 1500
 
-var counts_markup = true
+var counting = Counting.fee_and_markup
 var pointed_at = 200
 
 live sums = total_by(dashboard.receipts, receipt => receipt.transfer.method)
@@ -25,38 +26,27 @@ live axes = Axes {
 }
 
 live probe = @pointed_at.clamp(@axes.across.low, @axes.across.high)
-live heights = dashboard.receipts.map(receipt => paid_percent(receipt, @counts_markup))
-live over_target = count_over_target(dashboard.receipts, with_markup: @counts_markup)
+live heights = dashboard.receipts.map(receipt => dot_height(receipt, @counting))
+live over_target = percent_over_target(dashboard.receipts, @counting)
 live off_chart = @heights.count(height => @axes.up.at(height) > 100.0)
 
-fn paid_percent(receipt: Receipt, with_markup: Bool) -> F64 {
-  paid = if with_markup { receipt.cost.total } else { receipt.cost.fee }
-  F64(paid.units) / F64(receipt.transfer.amount)
-}
-
-// The dearest one in a hundred may be off the chart, since it would flatten all the rest.
+// The dearest one in a hundred may be off the chart, since it would flatten all the rest. This
+// always counts the markup, so that the switch doesn't move the axis.
 fn usual_ceiling(receipts: [Receipt]) -> F64 {
-  sorted = receipts.map(receipt => paid_percent(receipt, true)).sorted()
+  sorted = receipts.map(receipt => dot_height(receipt, :fee_and_markup)).sorted()
   max(sorted.get(sorted.size * 99 / 100) else 0.0, F64(target_percent + 1))
 }
 
 fn points(method: Method) -> List<(F64, F64)> {
   sent = dashboard.receipts.filter(receipt => receipt.transfer.method == method)
-  sent.map(receipt => (F64(receipt.transfer.amount), paid_percent(receipt, @counts_markup)))
-}
-
-fn typical(sum: Totals, amount: F64) -> F64 {
-  left_out = if @counts_markup { 0.0 } else { sum.unrounded_percent(sum.cost.markup) }
-  sum.typical_percent(amount) - left_out
+  sent.map(receipt => (F64(receipt.transfer.amount), dot_height(receipt, @counting)))
 }
 
 pub view Curves() {
-  live counted = if @counts_markup { "fee and markup" } else { "fee" }
-
   <Panel
     id="curves"
     title="What it costs them"
-    hint="A dot is a transfer. A curve applies a method’s average {@counted} to each amount."
+    hint="A dot is a transfer. A curve applies a method’s average {@counting.noun} to each amount."
   >
     <div class="toolbar">
       <Readout/>
@@ -65,15 +55,20 @@ pub view Curves() {
         <input inputmode="numeric" value={@probe} on.change={@pointed_at = value}/>
       </label>
       <label>
-        <input type="checkbox" role="switch" checked={edit @counts_markup}/>
+        <input
+          type="checkbox"
+          role="switch"
+          checked={@counting == :fee_and_markup}
+          on.change={@counting = if checked { :fee_and_markup } else { :fee_alone }}
+        />
         "Count the hidden markup"
       </label>
     </div>
     <Chart/>
     <p class="finding">
-      <b>{percent(percent_of(@over_target, @heights.size))}</b>
+      <b>{percent(@over_target)}</b>
       " of these transfers cost more than {target_percent}% of the amount"
-      if @counts_markup { "." } else { " in fees alone." }
+      if @counting == :fee_alone { " in fees alone." } else { "." }
       if @off_chart > 0 {
         " " <span class="muted">"Off the top of the chart: {transfers(@off_chart)}."</span>
       }
@@ -91,7 +86,7 @@ view Readout() {
     <b>"At {dollars(@probe)}"</b>
     for method in Method.all {
       sum = @sums.get(method) else continue
-      share = sum.rounded_typical_percent(@probe, with_markup: @counts_markup)
+      share = curve_percent(sum, @probe, @counting)
       <span><MethodName method={method}/> " " <b>{percent(share)}</b></span>
     }
   </p>
@@ -114,7 +109,10 @@ view Chart() {
       }
       for method in Method.all {
         sum = @sums.get(method) else continue
-        <path class="curve by-{method.name}" d={@axes.curve(amount => typical(sum, amount))}/>
+        <path
+          class="curve by-{method.name}"
+          d={@axes.curve(amount => curve_height(sum, amount, @counting))}
+        />
       }
     </Drawing>
     <div class="target" style.bottom="{@axes.up.at(F64(target_percent))}%">

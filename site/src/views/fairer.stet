@@ -2,12 +2,11 @@
 import fields
 import extra/data_table { column }
 import ../dashboard
-import ../rules/audit { Receipt }
 import ../rules/ledger { Habit }
 import ../rules/money { Usd }
 import ../rules/outcome { try_out }
-import ../rules/percentages { percent_of }
-import ../rules/totals { Totals, count_over_target, target_percent }
+import ../rules/target { percent_over_target, target_percent }
+import ../rules/totals { Totals }
 import ../words { percent, usd }
 import ./bills { Bills }
 import ./parts { CostBar, CostKey, Panel, longest_bar }
@@ -55,10 +54,6 @@ fn in_dollars(label: Str, part: fn(Totals) -> Usd) -> Figure {
   Figure { label, charged: usd(part(@outcome.charged)), on_trial: usd(part(@outcome.on_trial)) }
 }
 
-fn share_over_target(receipts: [Receipt]) -> Text {
-  percent(percent_of(count_over_target(receipts), receipts.size))
-}
-
 view Figures() {
   live figures: List<Figure> = [
     in_dollars("Fees", sum => sum.cost.fee),
@@ -67,8 +62,8 @@ view Figures() {
     in_dollars("Lost to dearer methods", sum => sum.lost),
     Figure {
       label: "Transfers over {target_percent}%",
-      charged: share_over_target(dashboard.receipts),
-      on_trial: share_over_target(@outcome.receipts),
+      charged: percent(percent_over_target(dashboard.receipts, :fee_and_markup)),
+      on_trial: percent(percent_over_target(@outcome.receipts, :fee_and_markup)),
     },
   ]
   live table = data_table.table(@figures, figure => figure.label, columns)
