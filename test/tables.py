@@ -96,7 +96,7 @@ RULES = [unlabeled_values, cut_off_values, broken_numbers]
 # where that happens, at 16 pixels to the rem. Each names the style sheet that goes by it.
 EDGES = [
     416,  # 26rem: the trial's figures stop closing up (fairer.css).
-    544,  # 34rem: the strips and the day's fields go on one line (cheapest.css).
+    544,  # 34rem: the strips and the day's fields go on one line (strip.css, day_picker.css).
     768, 769,  # 48rem: the page's data tables go from cards to rows (customers.css).
     834, 835,  # The receipts' table is 48rem wide, so its cards become rows (statement.css).
     849, 850,  # The same, beside a desktop's scroll bar.

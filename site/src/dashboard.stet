@@ -12,6 +12,12 @@ import ./sample/records
 
 pub live books = records.invent_ledger()
 
+live whole_year = totals.total_by(@books.receipts, receipt => receipt.transfer.destination)
+
+// The filters and the strips keep the whole year's order, so that no row moves under the pointer.
+pub live dearest_first =
+  Destination.all.sorted_by(it => -(@whole_year.get(it) else totals.zero).unrounded_cost_percent())
+
 // The address is the only place where these are kept, so they can't disagree with it.
 pub live chosen = link.selection_at(router.url)
 pub live trial = link.trial_at(router.url)

@@ -2,7 +2,6 @@
 // its own part of the selection, so that what isn't chosen is still there to compare and to choose.
 import ../dashboard
 import ../rules/cost { Method }
-import ../rules/market { Destination }
 import ../rules/selection { Selection }
 import ../rules/totals { Totals, total_by, zero }
 import ../words
@@ -19,12 +18,6 @@ live by_method = total_by(
 )
 
 live longest = longest_bar(@by_destination.values() + @by_method.values())
-
-// The order is the whole year's, so that rows don't move under the pointer.
-live whole_year = total_by(dashboard.books.receipts, receipt => receipt.transfer.destination)
-
-pub live dearest_first =
-  Destination.all.sorted_by(it => -(@whole_year.get(it) else zero).unrounded_cost_percent())
 
 pub view Filters() {
   <aside aria-label="Filters">
@@ -44,7 +37,7 @@ pub view Filters() {
     <p class="keys">"Cost as % of amount" <CostKey/></p>
     <div id="destinations" class="choices" role="group" aria-label="Destinations">
       <h2>"Choose destinations"</h2>
-      for destination in @dearest_first {
+      for destination in dashboard.dearest_first {
         <Choice
           label={destination.label}
           sum={@by_destination.get(destination) else zero}

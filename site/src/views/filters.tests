@@ -2,6 +2,7 @@ import test_tabs { css, open_tab }
 import ../model
 import ../sample/records { invent_ledger }
 import ../steps { bar_in, summary_of }
+import ../rules/market { Destination }
 
 with test_tabs
 
