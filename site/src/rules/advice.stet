@@ -73,7 +73,7 @@ pub fn advise(receipts: [Receipt], prices: Market) -> Advice {
 
   var figures = List<Figure>(), not_offered = List<NotOffered>(), best: Saving? = none
   for method in Method.all {
-    (cost, saving) = price_all_by(method, receipts, prices)
+    Repriced { cost, saving } = price_all_by(method, receipts, prices)
     if saving.missed == 0 {
       figures.push(Figure { method, cost })
     } else {
@@ -83,20 +83,22 @@ pub fn advise(receipts: [Receipt], prices: Market) -> Advice {
     if saving.beats(best) { best = saving }
   }
 
-  figures.sort_by(figure => figure.cost)
+  figures.sort_by(figure => (figure.cost, place_in_tie(figure.method)))
   proof if best is some(saving) { saves_no_more_than_lost(saving.method, receipts, prices) }
 
   Advice { figures, not_offered, saving: best }
 }
 
-// The cost by this method of the transfers that it was on offer for, and its saving on them.
-fn price_all_by(method: Method, receipts: [Receipt], prices: Market) -> (Usd, Saving) {
-  claim result.0.units == cents_in_all(method, receipts, prices)
-  claim result.1.method == method
-  claim result.1.sum.units == cents_saved(method, receipts, prices)
-  claim result.1.missed == times_missed(method, receipts, prices)
-  claim if result.1.missed == 0 {
-    result.0.units + result.1.sum.units == receipts.sum(it => it.cost.total.units)
+// The cost by one method of the transfers that it was on offer for, and its saving on them.
+data Repriced { cost: Usd, saving: Saving }
+
+fn price_all_by(method: Method, receipts: [Receipt], prices: Market) -> Repriced {
+  claim result.cost.units == cents_in_all(method, receipts, prices)
+  claim result.saving.method == method
+  claim result.saving.sum.units == cents_saved(method, receipts, prices)
+  claim result.saving.missed == times_missed(method, receipts, prices)
+  claim if result.saving.missed == 0 {
+    result.cost.units + result.saving.sum.units == receipts.sum(it => it.cost.total.units)
   }
 
   var sum: Usd = 0, saved: Usd = 0, missed = 0
@@ -110,12 +112,23 @@ fn price_all_by(method: Method, receipts: [Receipt], prices: Market) -> (Usd, Sa
     }
   }
 
-  (sum, Saving { method, sum: saved, missed })
+  Repriced { cost: sum, saving: Saving { method, sum: saved, missed } }
 }
 
+// This settles the last tie, both in the list and in the advice. The lowest place wins.
+table place_in_tie(method: Method) -> Int {
+  :bank   => 1
+  :cash   => 2
+  :wallet => 3
+}
+
+// Whether to advise this method in place of the best so far. Only a saving above zero is advised,
+// and the largest wins. In a tie, a method that was on offer for every transfer comes first.
 fn Saving.beats(self, best: Saving?) -> Bool {
   rival = best else return @sum > 0
-  @sum > rival.sum or (@sum == rival.sum and @missed == 0 and rival.missed > 0)
+  if @sum != rival.sum { return @sum > rival.sum }
+  if (@missed == 0) != (rival.missed == 0) { return @missed == 0 }
+  place_in_tie(@method) < place_in_tie(rival.method)
 }
 
 // The total on the receipt that this method would have given, or none if it wasn't on offer.
