@@ -110,9 +110,9 @@ test "a link keeps a selection that was made in a rush" {
   expect tab.address() == "/?to=india&by=wallet&amounts=100-5000#cheapest"
 }
 
-test "a reload keeps nothing but the selection" {
+test "a reload keeps the selection and the trial, and nothing else" {
   set_time_limit(120s)
-  tab = open_tab("/?to=mexico")
+  tab = open_tab(each("/?to=mexico", "/?to=mexico&cap=3"))
   fresh = tab.screen()
   tab.type("Compare at", "900")
   tab.click("Count the hidden markup")

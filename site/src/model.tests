@@ -23,7 +23,7 @@ pub fn cost_cents(board: Board, offer: Offer, amount: Int) -> Int {
 // A trial's entries in hundredths, by their names in the address.
 pub type Entries = Map<Text, Int>
 
-// This follows the ticket's words, and raises a rate one unit at a time.
+// This follows README.md's rules for the trial, and raises a rate one unit at a time.
 pub fn on_trial(board: Board, real: Offer, amount: Int, entries: Entries) -> Offer {
   var offer = real
   if entries.get("{offer.method.name}_fee") is some(fee) { offer.fee = Usd.units(fee) }

@@ -4,7 +4,8 @@ import ./cost { Method }
 import ./market { Market }
 import ./money { Usd }
 
-pub data Figure { method: Method, cost: Usd }
+// A method's figure, which is what all of the transfers would have cost by it.
+pub data MethodCost { method: Method, cost: Usd }
 
 // A method that wasn't on offer for `missed` of the transfers, and so has no figure.
 pub data NotOffered { method: Method, missed: Int }
@@ -15,7 +16,7 @@ pub data Saving { method: Method, sum: Usd, missed: Int }
 
 pub data Advice {
   // The cheapest is first.
-  figures: List<Figure>,
+  figures: List<MethodCost>,
   not_offered: List<NotOffered>,
   // This is none if no single method would have cost less.
   saving: Saving?,
@@ -71,11 +72,11 @@ pub fn advise(receipts: [Receipt], prices: Market) -> Advice {
       }
   }
 
-  var figures = List<Figure>(), not_offered = List<NotOffered>(), best: Saving? = none
+  var figures = List<MethodCost>(), not_offered = List<NotOffered>(), best: Saving? = none
   for method in Method.all {
     Repriced { cost, saving } = price_all_by(method, receipts, prices)
     if saving.missed == 0 {
-      figures.push(Figure { method, cost })
+      figures.push(MethodCost { method, cost })
     } else {
       not_offered.push(NotOffered { method, missed: saving.missed })
     }
@@ -164,7 +165,7 @@ spec fn wins_tie(a: Method, b: Method) -> Bool {
   (a, b) is (:bank, :cash) | (:bank, :wallet) | (:cash, :wallet)
 }
 
-spec fn comes_before(a: Figure, b: Figure) -> Bool {
+spec fn comes_before(a: MethodCost, b: MethodCost) -> Bool {
   a.cost < b.cost or (a.cost == b.cost and wins_tie(a.method, b.method))
 }
 

@@ -179,8 +179,13 @@ pub proof fn exact_cost_rounds_to_total(offer: Offer, amount: Amount, midmarket:
   claim -midmarket.units <= 2 * (rounded - exact_cost(offer, amount, midmarket)) < midmarket.units
 }
 
-// Someone who follows this file's advice never pays a cent more for it, once costs are rounded.
-pub proof fn advice_holds_to_the_cent(offer: Offer, other: Offer, amount: Amount, midmarket: Rate) {
+// Someone who goes by the break-evens never pays a cent more for it, once costs are rounded.
+pub proof fn break_evens_hold_to_the_cent(
+  offer: Offer,
+  other: Offer,
+  amount: Amount,
+  midmarket: Rate,
+) {
   require offer.rate.currency == midmarket.currency and other.rate.currency == midmarket.currency
   claim if not beats(other, offer, amount, midmarket) {
     offer.cost(amount, midmarket).total <= other.cost(amount, midmarket).total

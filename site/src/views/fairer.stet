@@ -34,15 +34,15 @@ pub view FairerPrice() {
       }
     </p>
     if not dashboard.receipts.is_empty() {
-      <div class="sides"><Figures/><Habits/></div>
+      <div class="sides"><TotalsOnTrial/><HabitsOnTrial/></div>
       <Bills outcome={@outcome}/>
     }
   </Panel>
 }
 
-data Figure { label: Text, charged: Text, on_trial: Text }
+data Row { label: Text, charged: Text, on_trial: Text }
 
-Figure is fields.Fields
+Row is fields.Fields
 
 const columns: List<data_table.Column> = [
   column("label", "Figure", sortable: false),
@@ -50,28 +50,28 @@ const columns: List<data_table.Column> = [
   column("on_trial", "On trial", sortable: false, numeric: true),
 ]
 
-fn in_dollars(label: Str, part: fn(Totals) -> Usd) -> Figure {
-  Figure { label, charged: usd(part(@outcome.charged)), on_trial: usd(part(@outcome.on_trial)) }
+fn in_dollars(label: Str, part: fn(Totals) -> Usd) -> Row {
+  Row { label, charged: usd(part(@outcome.charged)), on_trial: usd(part(@outcome.on_trial)) }
 }
 
-view Figures() {
-  live figures: List<Figure> = [
+view TotalsOnTrial() {
+  live rows: List<Row> = [
     in_dollars("Fees", sum => sum.cost.fee),
     in_dollars("Markup", sum => sum.cost.markup),
     in_dollars("Total cost", sum => sum.cost.total),
     in_dollars("Lost to dearer methods", sum => sum.lost),
-    Figure {
+    Row {
       label: "Transfers over {target_percent}%",
       charged: percent(percent_over_target(dashboard.receipts, :fee_and_markup)),
       on_trial: percent(percent_over_target(@outcome.receipts, :fee_and_markup)),
     },
   ]
-  live table = data_table.table(@figures, figure => figure.label, columns)
+  live table = data_table.table(@rows, row => row.label, columns)
 
   <data_table.Table table={@table} label="As charged and on trial" class="figures" cards={false}/>
 }
 
-view Habits() {
+view HabitsOnTrial() {
   live charged = dashboard.books.total_by_habit(dashboard.receipts)
   live tried = dashboard.books.total_by_habit(@outcome.receipts)
   live longest = longest_bar(@charged.values() + @tried.values())

@@ -1,3 +1,4 @@
+// The two charts of sending habits: how often customers send, and in which months.
 import ../charts/columns { Columns }
 import ../charts/scales { Tick }
 import ../dashboard

@@ -4,18 +4,18 @@ import ../words { percent, transfers, usd }
 pub view Summary(sum: Totals) {
   <section class="summary" aria-label="Totals">
     <dl>
-      <Figure label="Visible fees" figure={usd(sum.cost.fee)} class="fee">
+      <Tile label="Visible fees" figure={usd(sum.cost.fee)} class="fee">
         "shown on the receipt"
-      </Figure>
-      <Figure label="Exchange markup" figure={usd(sum.cost.markup)} class="markup">
+      </Tile>
+      <Tile label="Exchange markup" figure={usd(sum.cost.markup)} class="markup">
         "hidden in the rate"
-      </Figure>
-      <Figure label="Total cost" figure={usd(sum.cost.total)} class="total">
+      </Tile>
+      <Tile label="Total cost" figure={usd(sum.cost.total)} class="total">
         "{percent(sum.rounded_cost_percent())} of what was sent"
-      </Figure>
-      <Figure label="Lost to dearer methods" figure={usd(sum.lost)} class="lost">
+      </Tile>
+      <Tile label="Lost to dearer methods" figure={usd(sum.lost)} class="lost">
         "on {sum.overpaid.with_commas()} of {transfers(sum.count)}"
-      </Figure>
+      </Tile>
     </dl>
     <p>
       "Of "
@@ -26,7 +26,7 @@ pub view Summary(sum: Totals) {
   </section>
 }
 
-view Figure(label: Str, figure: Str, children: view(), ...div) {
+view Tile(label: Str, figure: Str, children: view(), ...div) {
   <div ...>
     <dt>{label}</dt>
     <dd class="figure">{figure}</dd>
