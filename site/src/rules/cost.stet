@@ -24,8 +24,8 @@ pub fn Cost.plus(self, other: Cost) -> Cost {
 
 // How much of a cost is counted. The curves can leave the markup out, to compare fees alone.
 pub table Counting | noun: Str {
-  fee_and_markup | "fee and markup"
-  fee_alone | "fee"
+  fee_and_markup   | "fee and markup"
+  fee_alone        | "fee"
 }
 
 pub fn Cost.counted(self, counting: Counting) -> Cost {
